@@ -1,0 +1,83 @@
+// A world that's small enough to try every applicant in it. Its model of matching is written from
+// the spec, and calls none of the code that it checks.
+import ./groups { Applicant, Group }
+import ./numbers { Numbers, Span }
+
+// The years have a hole, so that ranges have to step over it.
+pub const years: List<Int> = [1, 2, 4]
+pub const ages: List<Int> = [17, 18, 19, 20]
+pub const requests: List<Text> = ["step-free access", "quiet room", "own bathroom"]
+
+pub type Wish = either | required | absent
+
+// Each array has an item for each of the values above.
+pub data Conditions { skips_year: [Bool; 3], skips_age: [Bool; 4], wishes: [Wish; 3] }
+
+// A condition that would skip every value skips none, which makes wide rows more common.
+fn kept(values: [Int], skips: [Bool]) -> List<Int> {
+  var chosen = List<Int>()
+  for at, value in values {
+    if not skips[at] or not skips.has(false) { chosen.push(value) }
+  }
+
+  chosen
+}
+
+pub fn Conditions.years(self) -> List<Int> { kept(years, @skips_year) }
+pub fn Conditions.ages(self) -> List<Int> { kept(ages, @skips_age) }
+
+pub fn Conditions.wished(self, wish: Wish) -> List<Text> {
+  var names = List<Text>()
+  for at, name in requests {
+    if @wishes[at] == wish { names.push(name) }
+  }
+
+  names
+}
+
+pub fn Conditions.matches(self, applicant: Applicant) -> Bool {
+  @years().has(applicant.year)
+    and @ages().has(applicant.age)
+    and @wished(:required).all(name => applicant.requests.has(name))
+    and not @wished(:absent).any(name => applicant.requests.has(name))
+}
+
+pub fn all_applicants() -> List<Applicant> {
+  var applicants = List<Applicant>()
+  for year in years {
+    for age in ages {
+      for bits in 0..8 {
+        var asked = Set<Text>()
+        for at, name in requests {
+          if ((bits >> at) & 1) == 1 { asked.add(name) }
+        }
+
+        applicants.push(Applicant { year, age, requests: asked })
+      }
+    }
+  }
+
+  applicants
+}
+
+pub fn numbers_of(values: [Int]) -> Numbers {
+  Numbers.of(values.map(value => Span { first: value, last: value }))
+}
+
+pub fn everyone() -> Group {
+  Group {
+    years: numbers_of(years),
+    ages: numbers_of(ages),
+    required: Set(),
+    allowed: Set.of(requests),
+  }
+}
+
+pub fn Conditions.group(self) -> Group {
+  Group {
+    years: numbers_of(@years()),
+    ages: numbers_of(@ages()),
+    required: Set.of(@wished(:required)),
+    allowed: Set.of(@wished(:required) + @wished(:either)),
+  }
+}
