@@ -2,6 +2,7 @@
 // the spec, and calls none of the code that it checks.
 import ./groups { Applicant, Group }
 import ./numbers { Numbers, Span }
+import ./tables { Row, Table }
 
 // The years have a hole, so that ranges have to step over it.
 pub const years: List<Int> = [1, 2, 4]
@@ -80,4 +81,33 @@ pub fn Conditions.group(self) -> Group {
     required: Set.of(@wished(:required)),
     allowed: Set.of(@wished(:required) + @wished(:either)),
   }
+}
+
+pub type Outcome = hall | flat
+pub data Rule { conditions: Conditions, outcome: Outcome }
+
+pub fn table_of(rules: [Rule]) -> Table {
+  var rows = List<Row>()
+  for at, rule in rules {
+    conditions = rule.conditions.group()
+    rows.push(Row { name: "r{at}", line: at + 1, conditions, outcome: rule.outcome.name })
+  }
+
+  Table { everyone: everyone(), rows }
+}
+
+// Each pair of positions whose rules give some applicant different outcomes.
+pub fn conflicting_pairs(rules: [Rule]) -> List<(Int, Int)> {
+  applicants = all_applicants()
+  var pairs = List<(Int, Int)>()
+  for second, b in rules {
+    for first, a in rules[..second] {
+      if a.outcome != b.outcome
+          and applicants.any(each => a.conditions.matches(each) and b.conditions.matches(each)) {
+        pairs.push((first, second))
+      }
+    }
+  }
+
+  pairs
 }
