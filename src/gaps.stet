@@ -1,0 +1,53 @@
+// Finds the valid applicants whom no row covers, without trying them one by one.
+import ./cuts
+import ./groups { Applicant, Group }
+import ./tables { Table }
+
+pub data Gap { applicants: Group, example: Applicant }
+
+pub fn find(table: Table) -> List<Gap> {
+  // An applicant who's left out is in exactly one gap, and anyone else is in none.
+  claim every applicant: Applicant {
+    result.count(gap => gap.applicants.has(applicant))
+      == if table.leaves_out(applicant) { 1 } else { 0 }
+  }
+
+  // There are no false alarms.
+  claim every gap in result {
+    gap.applicants.has(gap.example) and table.leaves_out(gap.example)
+  }
+
+  var rows = List<read Group>()
+  for row in table.rows { rows.push(row.conditions) }
+  with_examples(uncovered(table.everyone, rows))
+}
+
+// Cuts the group until each piece is either inside a row or clear of them all.
+fn uncovered(group: Group, rows: [read Group]) -> List<Group> {
+  claim every applicant: Applicant {
+    result.count(piece => piece.has(applicant))
+      == if group.has(applicant) and not rows.any(row => row.has(applicant)) { 1 } else { 0 }
+  }
+
+  nearby = rows.filter(row => row.may_overlap(group))
+  if nearby.is_empty() { return [group] }
+  if nearby.any(row => row.includes(group)) { return [] }
+  (low, high) = cuts.sides(group, cuts.choose(group, nearby))
+  uncovered(low, nearby) + uncovered(high, nearby)
+}
+
+fn with_examples(pieces: [Group]) -> List<Gap> {
+  claim every applicant: Applicant {
+    result.count(gap => gap.applicants.has(applicant))
+      == pieces.count(piece => piece.has(applicant))
+  }
+
+  claim every gap in result { gap.applicants.has(gap.example) }
+
+  var gaps = List<Gap>()
+  for piece in pieces {
+    if piece.example() is some(example) { gaps.push(Gap { applicants: piece, example }) }
+  }
+
+  gaps
+}

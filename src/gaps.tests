@@ -1,0 +1,42 @@
+import ./numbers { Numbers, Span }
+import ./small_world { Rule, all_applicants, everyone, table_of }
+import ./tables { Row }
+
+test "the gaps hold just the applicants whom no row matches, once each" (rules: List<Rule>) {
+  found = find(table_of(rules))
+  for applicant in all_applicants() {
+    is_covered = rules.any(rule => rule.conditions.matches(applicant))
+    expect found.count(gap => gap.applicants.has(applicant)) == if is_covered { 0 } else { 1 }
+  }
+
+  for gap in found {
+    expect all_applicants().has(gap.example)
+    expect not rules.any(rule => rule.conditions.matches(gap.example))
+  }
+}
+
+test "the order of the rows doesn't change the gaps" (a: List<Rule>, b: List<Rule>) {
+  expect find(table_of(a + b)) == find(table_of(b + a.reversed()))
+}
+
+test "a table with no rows is one gap" {
+  expect find(table_of([])).map(gap => gap.applicants) == [everyone()]
+}
+
+fn aged(first: Int, last: Int) -> Group {
+  Group { ..everyone(), ages: Numbers.of([Span { first, last }]) }
+}
+
+test "one missing age is found in the widest range" {
+  top = Int.max_value()
+  missing = each(1, 1_000_000_007, top - 1)
+  rows = [aged(0, missing - 1), aged(missing + 1, top)].map(conditions => Row {
+    name: "r",
+    line: 1,
+    conditions,
+    outcome: "hall",
+  })
+
+  expect find(Table { everyone: aged(0, top), rows }).map(gap => gap.applicants)
+    == [aged(missing, missing)]
+}
