@@ -1,6 +1,7 @@
 // Finds the valid applicants whom no row covers, without trying them one by one.
 import ./cuts
 import ./groups { Applicant, Group }
+import ./neighbors
 import ./tables { Table }
 
 pub data Gap { applicants: Group, example: Applicant }
@@ -19,7 +20,8 @@ pub fn find(table: Table) -> List<Gap> {
 
   var rows = List<read Group>()
   for row in table.rows { rows.push(row.conditions) }
-  with_examples(uncovered(table.everyone, rows))
+  pieces = uncovered(table.everyone, rows)
+  with_examples(neighbors.join_all(pieces, table.everyone.allowed.keys()))
 }
 
 // Cuts the group until each piece is either inside a row or clear of them all.

@@ -1,5 +1,5 @@
 import ./numbers { Numbers, Span }
-import ./small_world { Rule, all_applicants, everyone, table_of }
+import ./small_world { Rule, all_applicants, everyone, numbers_of, requests, table_of }
 import ./tables { Row }
 
 test "the gaps hold just the applicants whom no row matches, once each" (rules: List<Rule>) {
@@ -39,4 +39,24 @@ test "one missing age is found in the widest range" {
 
   expect find(Table { everyone: aged(0, top), rows }).map(gap => gap.applicants)
     == [aged(missing, missing)]
+}
+
+fn differences(a: Group, b: Group) -> Int {
+  [a.years != b.years, a.ages != b.ages].count(differs => differs) + requests.count(
+    name => a.required.has(name) != b.required.has(name)
+      or a.allowed.has(name) != b.allowed.has(name)
+  )
+}
+
+test "no two gaps are neighbors" (rules: List<Rule>) {
+  found = find(table_of(rules))
+  for at, gap in found {
+    for earlier in found[..at] { expect differences(earlier.applicants, gap.applicants) >= 2 }
+  }
+}
+
+test "the ages on both sides of a row are one gap" {
+  row = Row { name: "r", line: 1, conditions: aged(18, 19), outcome: "hall" }
+  expect find(Table { everyone: everyone(), rows: [row] }).map(gap => gap.applicants)
+    == [Group { ..everyone(), ages: numbers_of([17, 20]) }]
 }

@@ -4,6 +4,8 @@
 // Both ends are included.
 pub data Span { first: Int, last: Int } where first <= last
 
+pub Span is Ordered
+
 pub fn Span.has(self, number: Int) -> Bool { @first <= number <= @last }
 
 // The spans are in order and never touch, so equal sets compare and print alike. No proof relies on
