@@ -60,3 +60,7 @@ test "the ages on both sides of a row are one gap" {
   expect find(Table { everyone: everyone(), rows: [row] }).map(gap => gap.applicants)
     == [Group { ..everyone(), ages: numbers_of([17, 20]) }]
 }
+
+test "the search ends without a panic on any table at all" (table: Table) {
+  for gap in find(table) { expect table.is_valid(gap.example) }
+}

@@ -8,9 +8,15 @@ pub Span is Ordered
 
 pub fn Span.has(self, number: Int) -> Bool { @first <= number <= @last }
 
-// The spans are in order and never touch, so equal sets compare and print alike. No proof relies on
-// that.
 pub type Numbers { pub readonly spans: List<Span> }
+  // So equal sets compare and print alike.
+  claim are_in_order_and_apart(@spans)
+
+pub spec fn are_in_order_and_apart(spans: [Span]) -> Bool {
+  every later in 0..spans.size {
+    every earlier in 0..later { spans[earlier].last + 1 < spans[later].first }
+  }
+}
 
 pub fn Numbers.has(self, number: Int) -> Bool { @spans.any(span => span.has(number)) }
 
@@ -21,6 +27,11 @@ pub fn Numbers.of(spans: [Span]) -> Numbers {
   var merged = List<Span>()
   ordered = spans.sorted_by(span => span.first)
   for at, span in ordered {
+    invariant are_in_order_and_apart(merged)
+    invariant every done in merged {
+      every rest in ordered[at..] { done.first <= rest.first }
+    }
+
     invariant every number: Int {
       merged.any(done => done.has(number)) == ordered[..at].any(done => done.has(number))
     }
@@ -37,8 +48,9 @@ pub fn Numbers.of(spans: [Span]) -> Numbers {
 
 // Returns none if there's a number between the two.
 fn joined(a: Span, b: Span) -> Span? {
-  claim if result is some(both) {
-    every number: Int { both.has(number) == (a.has(number) or b.has(number)) }
+  claim match result {
+    some(both) => every number: Int { both.has(number) == (a.has(number) or b.has(number)) }
+    none => a.last + 1 < b.first or b.last + 1 < a.first
   }
 
   start = max(a.first, b.first)
@@ -77,7 +89,7 @@ pub fn Numbers.intersection(self, other: Numbers) -> Numbers {
     spans.append(other.within(span).spans)
   }
 
-  Numbers { spans }
+  Numbers.of(spans)
 }
 
 pub fn Numbers.within(self, bounds: Span) -> Numbers {
@@ -95,7 +107,7 @@ pub fn Numbers.within(self, bounds: Span) -> Numbers {
     if first <= last { spans.push(Span { first, last }) }
   }
 
-  Numbers { spans }
+  Numbers.of(spans)
 }
 
 pub fn Numbers.overlaps(self, other: Numbers) -> Bool {

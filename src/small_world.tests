@@ -1,5 +1,6 @@
 // A world that's small enough to try every applicant in it. Its model of matching is written from
 // the spec, and calls none of the code that it checks.
+import arrays
 import ./groups { Applicant, Group }
 import ./numbers { Numbers, Span }
 import ./tables { Row, Table }
@@ -110,4 +111,34 @@ pub fn conflicting_pairs(rules: [Rule]) -> List<(Int, Int)> {
   }
 
   pairs
+}
+
+// Random rules seldom make a table that passes. This drops those that conflict with an earlier one,
+// and adds a rule for each applicant who's still left out.
+pub fn made_sound(rules: [Rule]) -> List<Rule> {
+  pairs = conflicting_pairs(rules)
+  var sound = List<Rule>()
+  for at, rule in rules {
+    if not pairs.any(pair => pair.1 == at) { sound.push(rule) }
+  }
+
+  for applicant in all_applicants() {
+    if not sound.any(rule => rule.conditions.matches(applicant)) {
+      sound.push(Rule { conditions: only(applicant), outcome: :flat })
+    }
+  }
+
+  sound
+}
+
+fn only(applicant: Applicant) -> Conditions {
+  Conditions {
+    skips_year: arrays.map([0, 1, 2], at => years[at] != applicant.year),
+    skips_age: arrays.map([0, 1, 2, 3], at => ages[at] != applicant.age),
+    wishes: arrays.map([0, 1, 2], at => if applicant.requests.has(requests[at]) {
+      Wish.required
+    } else {
+      Wish.absent
+    }),
+  }
 }

@@ -1,0 +1,78 @@
+// Checks a table, and classifies applicants by one that has passed.
+import ./conflicts { Conflict }
+import ./gaps { Gap }
+import ./groups { Applicant }
+import ./tables { Row, Table }
+
+// No valid applicant is left without an outcome, or is given two.
+pub spec fn is_sound(table: Table) -> Bool {
+  every applicant: Applicant {
+    not table.leaves_out(applicant) and every a in table.rows {
+      every b in table.rows { not table.disagrees(a, b, applicant) }
+    }
+  }
+}
+
+// Only this type can classify, so nobody is classified by a table that has a gap or a conflict.
+pub type Checked { pub readonly table: Table }
+  claim is_sound(@table)
+
+pub data Findings { gaps: List<Gap>, conflicts: List<Conflict> }
+pub type Verdict = passed(Checked) | failed(Findings)
+
+pub fn check(table: Table) -> Verdict {
+  // Every sound table passes, and no other does.
+  claim (result is :passed(_)) == is_sound(table)
+  claim match result {
+    :passed(checked) => identical(checked.table, table)
+    :failed(findings) => identical(findings.gaps, gaps.find(table))
+      and identical(findings.conflicts, conflicts.find(table))
+  }
+
+  findings = Findings { gaps: gaps.find(table), conflicts: conflicts.find(table) }
+  if findings.gaps.is_empty() and findings.conflicts.is_empty() {
+    :passed(Checked { table })
+  } else {
+    :failed(findings)
+  }
+}
+
+pub data Decision { outcome: Str, rows: List<read Row> }
+
+// Returns none for an applicant who has a value that the table doesn't declare.
+pub fn Checked.classify(self, applicant: Applicant) -> Decision? {
+  claim (result is not none) == @table.is_valid(applicant)
+  claim if result is some(decision) {
+    identical(decision.rows, @table.rows.filter(row => row.matches(applicant)))
+      and decision.rows.size > 0
+      and every row in decision.rows { row.outcome == decision.outcome }
+  }
+
+  if not @table.is_valid(applicant) { return none }
+  var rows = List<read Row>()
+  for row in @table.rows {
+    if row.matches(applicant) { rows.push(row) }
+  }
+
+  // A claim only covers the calls that return, so this shows that the next line can't panic.
+  prove rows.size > 0
+  Decision { outcome: rows[0].outcome, rows }
+}
+
+pub spec fn is_reordering(a: Table, b: Table) -> Bool {
+  identical(a.everyone, b.everyone) and is_permutation(a.rows, b.rows)
+}
+
+pub proof fn order_does_not_change_the_verdict(a: Table, b: Table) {
+  require is_reordering(a, b)
+  claim if check(a) returns first and check(b) returns second {
+    (first is :passed(_)) == (second is :passed(_))
+  }
+}
+
+pub proof fn order_does_not_change_an_outcome(a: Checked, b: Checked, applicant: Applicant) {
+  require is_reordering(a.table, b.table)
+  claim if a.classify(applicant) returns first and b.classify(applicant) returns second {
+    first?.outcome == second?.outcome
+  }
+}
