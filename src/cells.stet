@@ -1,0 +1,142 @@
+// The syntax of one cell or declaration: lists of names, numbers and ranges, and requests.
+import unicode
+import ./groups { Group }
+import ./numbers { Numbers, Span }
+
+pub data Mistake { message: Text }
+
+pub const any_value = "*"
+const absent_prefix = "no "
+
+pub fn split_trimmed(text: Str, separator: Ascii) -> List<Str> {
+  text.split(separator).map(part => unicode.trim(part))
+}
+
+// Reads a row's name, an outcome or a request. `kind` is for messages, as in "an outcome".
+pub fn read_name(text: Str, kind: Str) -> Text {
+  if text.is_empty() { fail Mistake { message: "{kind} is missing" } }
+  if text == any_value or text.has(',') or text.has(';') or text.has('|') {
+    fail Mistake { message: "\"{text}\" can't be {kind}: a name isn't *, and has none of , ; |" }
+  }
+
+  text
+}
+
+pub fn read_declared_names(text: Str, kind: Str) -> Set<Text> {
+  var names = Set<Text>()
+  for item in split_trimmed(text, ',') {
+    if not names.add(read_name(item, kind)) {
+      fail Mistake { message: "\"{item}\" is declared twice" }
+    }
+  }
+
+  names
+}
+
+pub fn read_declared_requests(text: Str) -> Set<Text> {
+  if text.is_empty() { return Set() }
+  names = read_declared_names(text, "a request")
+  for name in names {
+    if name.starts_with(absent_prefix) {
+      fail Mistake {
+        message: "\"{name}\" can't be a request: in a row, \"no\" marks a request as absent",
+      }
+    }
+  }
+
+  names
+}
+
+// Returns none for anything but digits, and for a number that's too large to hold.
+pub fn read_number(text: Str) -> Int? { Int.of(try text.parse_digits(10)) }
+
+// Reads "3", "1..4", "21.." or "..17" as its two ends. An end that's left open is none.
+fn read_ends(item: Str) -> (Int?, Int?) {
+  (before, after) = item.cut_text("..")
+  (first, last) = (unicode.trim(before), unicode.trim(after else before))
+  ends = (read_number(first), read_number(last))
+  if item.is_empty() { fail Mistake { message: "a number is missing" } }
+  if (first.is_empty() and last.is_empty())
+      or (ends.0 is none and not first.is_empty())
+      or (ends.1 is none and not last.is_empty()) {
+    fail Mistake { message: "can't read \"{item}\" as a whole number, or a range such as 18..21" }
+  }
+
+  if ends is (some(low), some(high)) and low > high {
+    fail Mistake { message: "the range {item} is backward" }
+  }
+
+  ends
+}
+
+pub fn read_declared_numbers(text: Str) -> Numbers {
+  Numbers.of(split_trimmed(text, ',').map(item => {
+    (some(first), some(last)) = read_ends(item)
+      else fail Mistake { message: "a declared range needs both its ends, unlike {item}" }
+    Span { first, last }
+  }))
+}
+
+// Reads a condition on the year or the age, which `attribute` names for messages.
+pub fn read_numbers(text: Str, attribute: Str, declared: Numbers) -> Numbers {
+  if text == any_value { return declared }
+  spans = split_trimmed(text, ',').map(item => {
+    (first, last) = read_ends(item)
+    for end in [first, last] {
+      if end is some(number) and not declared.has(number) {
+        fail undeclared_number(attribute, number, declared)
+      }
+    }
+
+    Span { first: first else Int.min_value(), last: last else Int.max_value() }
+  })
+
+  Numbers.of(spans).intersection(declared)
+}
+
+pub fn undeclared_number(attribute: Str, number: Int, declared: Numbers) -> Mistake {
+  Mistake { message: "{attribute} {number} isn't declared (the table has {declared})" }
+}
+
+pub fn undeclared_name(kind: Str, name: Str, declared: Set<Text>) -> Mistake {
+  known = if declared.is_empty() { "none" } else { declared.keys().join(", ") }
+  Mistake { message: "the {kind} \"{name}\" isn't declared (the table has {known})" }
+}
+
+// Reads a condition on requests, and returns those that it requires and those that it allows.
+pub fn read_requests(text: Str, declared: Set<Text>) -> (Set<Text>, Set<Text>) {
+  if text == any_value { return (Set(), declared) }
+  var required = Set<Text>(), absent = Set<Text>()
+  for item in split_trimmed(text, ',') {
+    name = unicode.trim(item.trim_prefix(absent_prefix))
+    if name.is_empty() { fail Mistake { message: "a request is missing" } }
+    if not declared.has(name) { fail undeclared_name("request", name, declared) }
+    if item.starts_with(absent_prefix) { absent.add(name) } else { required.add(name) }
+    if required.has(name) and absent.has(name) {
+      fail Mistake { message: "\"{name}\" can't be both required and absent" }
+    }
+  }
+
+  (required, declared.difference(absent))
+}
+
+// Writes the year, age and requests cells of a row that would match just this group.
+pub fn write_conditions(group: Group, everyone: Group) -> Text {
+  years = write_numbers(group.years, everyone.years)
+  ages = write_numbers(group.ages, everyone.ages)
+  "{years} | {ages} | {write_requests(group, everyone.allowed)}"
+}
+
+fn write_numbers(numbers: Numbers, declared: Numbers) -> Text {
+  if numbers == declared { any_value } else { "{numbers}" }
+}
+
+fn write_requests(group: Group, declared: Set<Text>) -> Text {
+  var items = List<Text>()
+  for name in declared {
+    if group.required.has(name) { items.push(name) }
+    if not group.allowed.has(name) { items.push("{absent_prefix}{name}") }
+  }
+
+  if items.is_empty() { any_value } else { items.join(", ") }
+}
