@@ -91,7 +91,7 @@ pub fn table_of(rules: [Rule]) -> Table {
   var rows = List<Row>()
   for at, rule in rules {
     conditions = rule.conditions.group()
-    rows.push(Row { name: "r{at}", line: at + 1, conditions, outcome: rule.outcome.name })
+    rows.push(Row { name: "r{at}", line: at + 6, conditions, outcome: rule.outcome.name })
   }
 
   Table { everyone: everyone(), rows }
@@ -141,4 +141,42 @@ fn only(applicant: Applicant) -> Conditions {
       Wish.absent
     }),
   }
+}
+
+// The rows of `table_text` start on the line after these.
+pub const preamble = """
+  year: 1..2, 4
+  age: 17..20
+  requests: step-free access, quiet room, own bathroom
+  outcomes: hall, flat
+  row | year | age | requests | outcome
+
+  """
+
+fn numbers_text(chosen: [Int], declared: [Int]) -> Text {
+  if chosen == declared { return "*" }
+  if chosen.size > 1 and chosen == declared.last_items(chosen.size) { return "{chosen[0]}.." }
+  if chosen.size > 1 and chosen == declared.first_items(chosen.size) {
+    return "{chosen[0]}..{chosen[chosen.size - 1]}"
+  }
+
+  chosen.map(value => "{value}").join(",")
+}
+
+pub fn table_text(rules: [Rule]) -> Text {
+  var text: Text = preamble
+  for at, rule in rules {
+    conditions = rule.conditions
+    wishes = conditions.wished(:absent).map(name => "no {name}") + conditions.wished(:required)
+    cells: List<Text> = [
+      "r{at}",
+      numbers_text(conditions.years(), years),
+      numbers_text(conditions.ages(), ages),
+      if wishes.is_empty() { "*" } else { wishes.join(", ") },
+      rule.outcome.name,
+    ]
+    text.add(cells.join(" | ") + "\n")
+  }
+
+  text
 }

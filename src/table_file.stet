@@ -1,0 +1,146 @@
+// Reads a table's file: four declarations, a header, and then a row on each line.
+import unicode
+import ./cells { Mistake }
+import ./groups { Group }
+import ./numbers { Numbers }
+import ./tables { Row, Table }
+
+pub data LineMistake { line: Int, message: Text }
+pub data Unreadable { mistakes: List<LineMistake> }
+
+const header = "row | year | age | requests | outcome"
+const comment_mark = "//"
+
+data Line { number: Int, text: Str }
+data Declared { everyone: Group, outcomes: Set<Text> }
+
+// The declarations that have been read so far.
+data Draft {
+  years: Numbers? = none,
+  ages: Numbers? = none,
+  requests: Set<Text>? = none,
+  outcomes: Set<Text>? = none,
+}
+
+// Every faulty row is reported. A mistake above the rows is reported alone, since the rows can't be
+// judged without their declarations.
+pub fn read(text: Str) -> Table {
+  lines = meaningful_lines(text)
+  var draft = Draft {}
+  for at, line in lines {
+    if cells.split_trimmed(line.text, '|').join(" | ") == header {
+      declared = draft.finish() catch e { fail unreadable_at(line.number, e.message) }
+      return Table { everyone: declared.everyone, rows: read_rows(lines[at + 1..], declared) }
+    }
+
+    draft.declare(line.text) catch e { fail unreadable_at(line.number, e.message) }
+  }
+
+  fail unreadable_at(max(text.lines().size, 1), "the table ends without its header: {header}")
+}
+
+fn unreadable_at(line: Int, message: Str) -> Unreadable {
+  Unreadable { mistakes: [LineMistake { line, message }] }
+}
+
+fn meaningful_lines(text: Str) -> List<Line> {
+  var lines = List<Line>()
+  for at, whole in text.lines() {
+    trimmed = unicode.trim(whole)
+    if not trimmed.is_empty() and not trimmed.starts_with(comment_mark) {
+      lines.push(Line { number: at + 1, text: trimmed })
+    }
+  }
+
+  lines
+}
+
+// Either of these would otherwise become part of a name.
+fn refuse_stray_text(line: Str) {
+  if line.contains(comment_mark) {
+    fail Mistake { message: "a comment needs a line of its own" }
+  }
+
+  for char in line.chars {
+    if char != '\t' and char.is_unsafe_to_print() {
+      fail Mistake { message: "there's an invisible character here (U+{Int(char).hex(4)})" }
+    }
+  }
+}
+
+fn Draft.declare(edit self, line: Str) {
+  refuse_stray_text(line)
+  (before, after) = line.cut(':')
+  (key, values) = (unicode.trim(before), after.map(rest => unicode.trim(rest)))
+  match (key, values) {
+    ("year", some(text)) => set_once(edit @years, key, cells.read_declared_numbers(text))
+    ("age", some(text)) => set_once(edit @ages, key, cells.read_declared_numbers(text))
+    ("requests", some(text)) => set_once(edit @requests, key, cells.read_declared_requests(text))
+    ("outcomes", some(text)) =>
+      set_once(edit @outcomes, key, cells.read_declared_names(text, "an outcome"))
+    else => fail Mistake {
+      message: "expected year:, age:, requests:, outcomes: or the header: {header}",
+    }
+  }
+}
+
+fn set_once<T>(edit slot: T?, key: Str, take value: T) {
+  if slot is not none {
+    fail Mistake { message: "there's already a line for {key}:" }
+  }
+
+  slot = value
+}
+
+fn Draft.finish(self) -> Declared {
+  years = @years else fail not_declared("year")
+  ages = @ages else fail not_declared("age")
+  allowed = @requests else fail not_declared("requests")
+  outcomes = @outcomes else fail not_declared("outcomes")
+  Declared { everyone: Group { years, ages, required: Set(), allowed }, outcomes }
+}
+
+fn not_declared(key: Str) -> Mistake {
+  Mistake { message: "a line for {key}: has to come before the header" }
+}
+
+fn read_rows(lines: [Line], declared: Declared) -> List<Row> {
+  var rows = List<Row>(), mistakes = List<LineMistake>(), line_of_name = Map<Text, Int>()
+  for line in lines {
+    row = read_row(line, declared) catch e {
+      mistakes.push(LineMistake { line: line.number, message: e.message })
+      continue
+    }
+
+    first_use = line_of_name.get_or_insert(row.name, row.line)
+    if first_use != row.line {
+      message = "line {first_use} already has a row named \"{row.name}\""
+      mistakes.push(LineMistake { line: row.line, message })
+    }
+
+    rows.push(row)
+  }
+
+  if not mistakes.is_empty() { fail Unreadable { mistakes } }
+  rows
+}
+
+fn read_row(line: Line, declared: Declared) -> Row {
+  refuse_stray_text(line.text)
+  parts = cells.split_trimmed(line.text, '|')
+  [name_cell, year_cell, age_cell, requests_cell, outcome] = parts
+    else fail Mistake { message: "expected 5 cells ({header}), but found {parts.size}" }
+  if [year_cell, age_cell, requests_cell].any(cell => cell.is_empty()) {
+    fail Mistake { message: "a condition is blank: write {cells.any_value} for any value" }
+  }
+
+  name = cells.read_name(name_cell, "a row's name")
+  years = cells.read_numbers(year_cell, "year", declared.everyone.years)
+  ages = cells.read_numbers(age_cell, "age", declared.everyone.ages)
+  (required, allowed) = cells.read_requests(requests_cell, declared.everyone.allowed)
+  if not declared.outcomes.has(outcome) {
+    fail cells.undeclared_name("outcome", outcome, declared.outcomes)
+  }
+
+  Row { name, line: line.number, conditions: Group { years, ages, required, allowed }, outcome }
+}

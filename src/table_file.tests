@@ -1,0 +1,76 @@
+import ./small_world { Rule, preamble, table_of, table_text }
+
+fn mistakes(text: Str) -> List<Text> {
+  _ = read(text) catch e {
+    return e.mistakes.map(mistake => "{mistake.line}: {mistake.message}")
+  }
+
+  []
+}
+
+test "a table reads as it was meant" (rules: List<Rule>) {
+  expect read(table_text(rules)) == table_of(rules)
+}
+
+test "comments, blank lines, tabs, CR LF and a byte-order mark are ignored" {
+  table = read(
+    "\u{feff}// Halls\r\noutcomes : Hall #1, Hall #2\r\nrequests:\r\n\r\nage:18\r\nyear:\t1\r\n"
+      + "row|year|age|requests|outcome\r\n  // All\r\n#1\t| *\u{a0}| * | * | Hall #2"
+  )
+  expect table.rows == [Row { name: "#1", line: 9, conditions: table.everyone, outcome: "Hall #2" }]
+}
+
+test "each declaration comes once, before the header" {
+  expect mistakes("year: 1\nyear: 2") == ["2: there's already a line for year:"]
+  key = each("year", "age", "requests", "outcomes")
+  without = preamble.lines().filter(line => not line.starts_with(key)).join("\n")
+  expect mistakes(without) == ["4: a line for {key}: has to come before the header"]
+}
+
+test "the header is required, with its columns in order" {
+  expect mistakes(each("", "year: 1\n"))
+    == ["1: the table ends without its header: row | year | age | requests | outcome"]
+  expect mistakes(each("row | age | year | requests | outcome", "height: 1", "year"))
+    == ["1: expected year:, age:, requests:, outcomes: or the header: {header}"]
+}
+
+test "every faulty row is reported" {
+  rows = """
+    a | * | * | * | hall
+    a | 1 | * | * | hall
+    b | * | * | hall
+    c | * |   | * | hall
+    d | * | 16..18 | * | hall
+    e | * | * | sauna | hall
+    f | * | * | * | tent
+      | * | * | * | hall
+    g | * | * | * | hall // for now
+    h\u{1b} | * | * | * | hall
+    """
+  expect mistakes(preamble + rows) == [
+    "7: line 6 already has a row named \"a\"",
+    "8: expected 5 cells (row | year | age | requests | outcome), but found 4",
+    "9: a condition is blank: write * for any value",
+    "10: age 16 isn't declared (the table has 17..20)",
+    "11: the request \"sauna\" isn't declared "
+      + "(the table has step-free access, quiet room, own bathroom)",
+    "12: the outcome \"tent\" isn't declared (the table has hall, flat)",
+    "13: a row's name is missing",
+    "14: a comment needs a line of its own",
+    "15: there's an invisible character here (U+001b)",
+  ]
+}
+
+test "a damaged table is refused, or has only rows that match someone" (at: u8, byte: u8?) {
+  var bytes = concat([preamble, "a | 1..2, 4 | ..19 | quiet room, no own bathroom | hall\n"])
+  index = Int(at) % bytes.size
+  if byte is some(new) { bytes[index] = new } else { bytes.truncate(index) }
+  table = read(bytes.utf8_lossy()) catch e {
+    expect not e.mistakes.is_empty()
+    return
+  }
+
+  for row in table.rows {
+    expect row.conditions.example() is some(applicant) and table.is_valid(applicant)
+  }
+}
