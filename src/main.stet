@@ -1,51 +1,57 @@
-// eligibility TABLE
+// eligibility TABLE [APPLICANTS]
 import cli
 import io
 import system
-import ./decisions
+import ./applicant_file
+import ./decisions { Checked }
 import ./report
-import ./table_file
-import ./tables { Table }
+import ./table_file { LineMistake }
 
-// Checks a housing decision table for gaps and conflicts.
+// Checks a housing decision table for gaps and conflicts, and classifies applicants if it has none.
 data Options {
-  table: cli.File,  // the decision table
+  table: cli.File,        // the decision table
+  applicants: cli.File?,  // a CSV file with the columns name, year, age and requests
 }
 
-Options is cli.Cli { table as "TABLE" }
+Options is cli.Cli { table as "TABLE", applicants as "APPLICANTS" }
 
-table Status   | exit_code: u8 {
-  done         | 0
-  table_failed | 1
-  unusable     | 2
+table Status        | exit_code: u8 {
+  done              | 0
+  table_failed      | 1
+  unusable          | 2
+  some_unclassified | 3
 }
 
-fn complain(message: Str) {
-  _ = io.report(0, "eligibility: {system.unquoted_line(message)}")
-}
+fn complain(message: Str) { Log.line("eligibility: {system.unquoted_line(message)}") }
 
-fn complain_at(file: cli.File, line: Int, message: Str) {
-  complain("{file.path()}, line {line}: {message}")
-}
-
-// Returns none once it has reported the mistakes.
-fn read_table(file: cli.File) -> Table? {
-  table_file.read(io.read_text(file.path())) catch table_file.Unreadable(e) {
-    for mistake in e.mistakes { complain_at(file, mistake.line, mistake.message) }
-    return none
+fn refuse(file: cli.File, mistakes: [LineMistake]) -> Status {
+  for mistake in mistakes {
+    complain("{file.path()}, line {mistake.line}: {mistake.message}")
   }
+
+  :unusable
 }
 
 fn print(text: Str) { io.with_stdout(add => add(text)) }
 
+fn classify_file(checked: Checked, file: cli.File) -> Status {
+  text = io.read_text(file.path())
+  entries = applicant_file.read(text) catch e { return refuse(file, [e]) }
+  listing = report.classified(checked, entries)
+  print(report.passed(checked) + listing.text)
+  if listing.unclassified == 0 { :done } else { :some_unclassified }
+}
+
 fn run(options: Options) -> Status {
-  table = read_table(options.table) else return :unusable
+  text = io.read_text(options.table.path())
+  table = table_file.read(text) catch e { return refuse(options.table, e.mistakes) }
   match decisions.check(table) {
     :failed(findings) => {
       print(report.failed(table, findings))
       :table_failed
     }
     :passed(checked) => {
+      if options.applicants is some(file) { return classify_file(checked, file) }
       print(report.passed(checked))
       :done
     }

@@ -1,13 +1,16 @@
 // These tests run the real main on a simulated machine.
 import server/scenarios { CommandResult, run_command, write_file }
+import ./small_world { Rule, all_applicants, made_sound, table_text }
 
 const housing: [u8] = embed "../examples/housing.table"
 const draft: [u8] = embed "../examples/draft.table"
+const applicants: [u8] = embed "../examples/applicants.csv"
 
 fn with_tool(scene: fn()) {
   scenarios.run(main, autostart: false, () => {
     write_file("housing.table", housing)
     write_file("draft.table", draft)
+    write_file("applicants.csv", applicants)
     scene()
   })
 }
@@ -56,5 +59,88 @@ test "a table that can't be read isn't checked" with scenarios {
       == CommandResult { exit_code: 2, stderr: "eligibility: x: no such file or folder\n" }
     expect run_command("").exit_code == 2
     expect run_command("--help").stdout.contains("usage")
+  })
+}
+
+test "each applicant gets an outcome, with every row that matches" with scenarios {
+  expected = """
+    The table passes: 6 rows, no gaps and no conflicts.
+    Ana Silva (line 2): Main hall, by rows priority, young
+    Ben Okafor (line 3): Supervised hall, by row minors
+    Chen Wei (line 4): Accessible hall, by row access
+    Dara Walsh (line 5): Waiting list, by row returning
+    Eli Cohen (line 6): Quiet house, by row quiet
+    Classified 5 of 5 applicants.
+
+    """
+  with_tool(() => {
+    expect run_command("housing.table applicants.csv") == CommandResult { stdout: expected }
+  })
+}
+
+test "a finding stops the run before the applicants are read" with scenarios {
+  file = each("applicants.csv", "missing.csv")
+  with_tool(() => {
+    expect run_command("draft.table {file}") == CommandResult { exit_code: 1, stdout: draft_report }
+  })
+}
+
+test "an invalid applicant is listed with the reason, and the rest are classified" with scenarios {
+  rows = "A,5,18,\nB,1,15,\nC,1,18,sauna\nD,one,18,\n,1,18,\n\"E\n\u{1b}\",4,99,\n"
+  expected = """
+    The table passes: 6 rows, no gaps and no conflicts.
+    A (line 2): NOT CLASSIFIED: year 5 isn't declared (the table has 1..4)
+    B (line 3): NOT CLASSIFIED: age 15 isn't declared (the table has 16..99)
+    C (line 4): NOT CLASSIFIED: the request "sauna" isn't declared (the table has step-free access, quiet room)
+    D (line 5): NOT CLASSIFIED: can't read the year "one" as a whole number
+    Someone (line 6): NOT CLASSIFIED: the name is blank
+    E\u{fffd}\u{fffd} (line 7): Main hall, by row priority
+    Classified 1 of 6 applicants.
+
+    """
+  with_tool(() => {
+    write_file("odd.csv", "name,year,age,requests\n{rows}")
+    expect run_command("housing.table odd.csv") == CommandResult { exit_code: 3, stdout: expected }
+  })
+}
+
+test "nobody is classified from a file that can't be read" with scenarios {
+  with_tool(() => {
+    write_file("cut.csv", "name,year,age,requests\nA,1,18,\n\"B")
+    expect run_command("housing.table cut.csv") == CommandResult {
+      exit_code: 2,
+      stderr: "eligibility: cut.csv, line 3: a quote isn't closed\n",
+    }
+
+    expect run_command("housing.table x")
+      == CommandResult { exit_code: 2, stderr: "eligibility: x: no such file or folder\n" }
+  })
+}
+
+test "the whole output matches the model, for every applicant" (draft_rules: List<Rule>)
+    with scenarios {
+  rules = made_sound(draft_rules)
+  var file = "name,year,age,requests\n"
+  var expected =
+    "The table passes: {rules.size.with_noun("row", "rows")}, no gaps and no conflicts.\n"
+  for at, applicant in all_applicants() {
+    file.add("A{at},{applicant.year},{applicant.age},{applicant.requests.keys().join(";")}\n")
+    var names = List<Text>(), outcome = ""
+    for position, rule in rules {
+      if rule.conditions.matches(applicant) {
+        names.push("r{position}")
+        outcome = rule.outcome.name
+      }
+    }
+
+    noun = if names.size > 1 { "rows" } else { "row" }
+    expected.add("A{at} (line {at + 2}): {outcome}, by {noun} {names.join(", ")}\n")
+  }
+
+  expected.add("Classified 96 of 96 applicants.\n")
+  with_tool(() => {
+    write_file("made.table", table_text(rules))
+    write_file("all.csv", file)
+    expect run_command("made.table all.csv") == CommandResult { stdout: expected }
   })
 }

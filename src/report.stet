@@ -1,7 +1,9 @@
 // Words the results for a housing officer.
-import ./cells
+import printf
+import ./applicant_file { Entry }
+import ./cells { Mistake }
 import ./conflicts { Conflict }
-import ./decisions { Checked, Findings }
+import ./decisions { Checked, Decision, Findings }
 import ./gaps { Gap }
 import ./groups { Applicant, Group }
 import ./tables { Row, Table }
@@ -73,4 +75,51 @@ fn describe_applicant(applicant: Applicant, everyone: Group) -> Text {
 // Lists requests in the order that the table declares them.
 fn listed(requests: Set<Text>, everyone: Group, separator: Str = ", ") -> Text {
   everyone.allowed.keys().filter(name => requests.has(name)).join(separator)
+}
+
+pub data Listing { text: Text, unclassified: Int }
+
+// Everyone in the file gets a line, so that nobody is overlooked for being invalid.
+pub fn classified(checked: Checked, entries: [Entry]) -> Listing {
+  var text = "", unclassified = 0
+  for entry in entries {
+    answer = describe_decision(decide(checked, entry)) catch e {
+      unclassified += 1
+      "NOT CLASSIFIED: {e.message}"
+    }
+
+    name = if entry.name.is_empty() { "Someone" } else { entry.name }
+    text.add(printf.replace_control_chars("{name} (line {entry.line}): {answer}") + "\n")
+  }
+
+  total = entries.size.with_noun("applicant", "applicants")
+  text.add("Classified {(entries.size - unclassified).with_commas()} of {total}.\n")
+  Listing { text, unclassified }
+}
+
+fn decide(checked: Checked, entry: Entry) -> Decision {
+  match entry.details {
+    :unreadable(mistake) => fail mistake
+    :readable(applicant) =>
+      checked.classify(applicant) else fail why_invalid(applicant, checked.table.everyone)
+  }
+}
+
+fn why_invalid(applicant: Applicant, everyone: Group) -> Mistake {
+  if not everyone.years.has(applicant.year) {
+    return cells.undeclared_number("year", applicant.year, everyone.years)
+  }
+
+  if not everyone.ages.has(applicant.age) {
+    return cells.undeclared_number("age", applicant.age, everyone.ages)
+  }
+
+  request = applicant.requests.keys().first_where(name => not everyone.allowed.has(name))
+    else panic("an invalid applicant has an undeclared value")
+  cells.undeclared_name("request", request, everyone.allowed)
+}
+
+fn describe_decision(decision: Decision) -> Text {
+  names = decision.rows.map(row => row.name).join(", ")
+  "{decision.outcome}, by {if decision.rows.size == 1 { "row" } else { "rows" }} {names}"
 }

@@ -20,11 +20,16 @@ expect_text() {
 
 cp "$(dirname "$0")"/../examples/* .
 
-expect_exit 0 "$PROGRAM" housing.table
+expect_exit 0 "$PROGRAM" housing.table applicants.csv
 expect_text out 'The table passes'
+expect_text out 'Ana Silva (line 2): Main hall, by rows priority, young'
 
-expect_exit 1 "$PROGRAM" draft.table
+expect_exit 1 "$PROGRAM" draft.table applicants.csv
 expect_text out 'The table fails: 2 gaps and 1 conflict.'
+
+echo 'Fay Young,1,15,' >> applicants.csv
+expect_exit 3 "$PROGRAM" housing.table applicants.csv
+expect_text out 'Classified 5 of 6 applicants.'
 
 expect_exit 2 "$PROGRAM" missing
 expect_text err 'no such file or folder'
