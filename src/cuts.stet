@@ -1,5 +1,7 @@
 // Cuts a group of applicants in two, as the search for gaps does. Any cut gives the right answer,
 // so the choice only affects how fast the search is, and how its gaps are grouped.
+part proofs/cuts
+
 import ./groups { Applicant, Group }
 import ./numbers { Numbers, Span }
 
@@ -7,16 +9,48 @@ import ./numbers { Numbers, Span }
 pub type Attribute = year | age | request(Text)
 
 // A number is the last one on the lower side.
-pub type Cut = after_year(Edge) | after_age(Edge) | on_request(Text)
-pub type Edge = Int where it < Int.max_value()
+type Cut = after_year(Edge) | after_age(Edge) | on_request(Text)
+type Edge = Int where it < Int.max_value()
 
-pub fn sides(group: Group, cut: Cut) -> (Group, Group) {
-  // Each member is on exactly one side, and nobody else is on either.
+// If `first_is_harder`, then rows that cover the first half cover the second too.
+pub data Halves { first: Group, second: Group, first_is_harder: Bool }
+
+pub spec fn covers(rows: [read Group], group: Group) -> Bool {
+  every applicant: Applicant {
+    if group.has(applicant) { rows.any(row => row.has(applicant)) }
+  }
+}
+
+// Each row has to cover part of the group, but not all of it.
+pub fn halve(group: Group, rows: [read Group]) -> Halves {
+  // Each member is in exactly one half, and nobody else is in either.
   claim every applicant: Applicant {
-    group.has(applicant) == (result.0.has(applicant) or result.1.has(applicant))
-      and not (result.0.has(applicant) and result.1.has(applicant))
+    group.has(applicant) == (result.first.has(applicant) or result.second.has(applicant))
+      and not (result.first.has(applicant) and result.second.has(applicant))
   }
 
+  claim if result.first_is_harder and covers(rows, result.first) { covers(rows, result.second) }
+
+  cut = choose(group, rows)
+  (low, high) = sides(group, cut)
+  if cut is :on_request(name) and group.allowed.has(name) and not group.required.has(name) {
+    // If no row rules the request out, then making it can't lose an applicant their row.
+    if rows.all(row => row.allowed.has(name)) {
+      proof asking_keeps_cover(rows, low, high, name)
+      return Halves { first: low, second: high, first_is_harder: true }
+    }
+
+    // Nor can dropping it, if no row requires it.
+    if rows.all(row => not row.required.has(name)) {
+      proof dropping_keeps_cover(rows, low, high, name)
+      return Halves { first: high, second: low, first_is_harder: true }
+    }
+  }
+
+  Halves { first: low, second: high, first_is_harder: false }
+}
+
+fn sides(group: Group, cut: Cut) -> (Group, Group) {
   var low = copy group, high = copy group
   match cut {
     :after_year(edge) => (low.years, high.years) = split_after(group.years, edge)
@@ -36,10 +70,9 @@ fn split_after(numbers: Numbers, edge: Edge) -> (Numbers, Numbers) {
   (numbers.within(low), numbers.within(high))
 }
 
-// Each row has to cover part of the group, but not all of it. The rows that come closest to
-// covering it vote on what to cut, since that settles one side soonest. Ties go by the attribute,
-// so that the order of the rows makes no difference.
-pub fn choose(group: Group, rows: [read Group]) -> Cut {
+// The rows that come closest to covering the group vote on what to cut, since that settles one side
+// soonest. Ties go by the attribute, so that the order of the rows makes no difference.
+fn choose(group: Group, rows: [read Group]) -> Cut {
   unsettled = rows.map(row => unsettled_attributes(group, row))
   fewest = unsettled.map(attributes => attributes.size).min() else panic("there's a row")
   var votes = Map<Attribute, Int>()

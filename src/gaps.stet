@@ -34,8 +34,12 @@ fn uncovered(group: Group, rows: [read Group]) -> List<Group> {
   nearby = rows.filter(row => row.may_overlap(group))
   if nearby.is_empty() { return [group] }
   if nearby.any(row => row.includes(group)) { return [] }
-  (low, high) = cuts.sides(group, cuts.choose(group, nearby))
-  uncovered(low, nearby) + uncovered(high, nearby)
+  halves = cuts.halve(group, nearby)
+  pieces = uncovered(halves.first, nearby)
+
+  // Without this, each special case beside some complete rows could double the search.
+  if pieces.is_empty() and halves.first_is_harder { return [] }
+  pieces + uncovered(halves.second, nearby)
 }
 
 fn with_examples(pieces: [Group]) -> List<Gap> {

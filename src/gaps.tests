@@ -1,5 +1,6 @@
 import ./numbers { Numbers, Span }
 import ./small_world { Rule, all_applicants, everyone, numbers_of, requests, table_of }
+import ./table_file
 import ./tables { Row }
 
 test "the gaps hold just the applicants whom no row matches, once each" (rules: List<Rule>) {
@@ -63,4 +64,22 @@ test "the ages on both sides of a row are one gap" {
 
 test "the search ends without a panic on any table at all" (table: Table) {
   for gap in find(table) { expect table.is_valid(gap.example) }
+}
+
+test "special cases beside rows that cover everyone don't slow the search" {
+  mark = each("", "no ")
+  var text = "year: 1..8\nage: 18\noutcomes: hall\n"
+  text.add("requests: a, b, {List.filled_by(60, at => "q{at}").join(", ")}\n")
+  text.add("row | year | age | requests | outcome\n")
+  for at in 0..60 by 2 {
+    text.add("special {at} | * | * | {mark}q{at}, {mark}q{at + 1} | hall\n")
+  }
+
+  for year in 1..=8 {
+    for at, wishes in ["a, b", "a, no b", "no a, b", "no a, no b"] {
+      text.add("general {year}.{at} | {year} | * | {wishes} | hall\n")
+    }
+  }
+
+  expect find(table_file.read(text)).is_empty()
 }
