@@ -1,0 +1,38 @@
+#!/bin/sh
+# Runs the built program on tables and files far larger than a college's.
+set -eu
+
+# A row for each of 4 years, 5 age bands and 128 mixes of 7 requests, apart from the row numbered $1.
+make_table() {
+  awk -v skipped="$1" 'BEGIN {
+    print "year: 1..4\nage: 0..4999999999\nrequests: q0, q1, q2, q3, q4, q5, q6\noutcomes: a, b"
+    print "row | year | age | requests | outcome"
+    for (row = 0; row < 2560; row++) {
+      if (row == skipped) continue
+      band = int(row / 128) % 5
+      wishes = ""
+      for (q = 0; q < 7; q++) wishes = wishes (q ? ", " : "") (int(row / 2 ^ q) % 2 ? "" : "no ") "q" q
+      printf "r%d | %d | %d000000000..%d999999999 | %s | %s\n", row, int(row / 640) + 1, band, band,
+        wishes, (row % 2 ? "b" : "a")
+    }
+  }'
+}
+
+make_table -1 > whole.table
+awk 'BEGIN {
+  print "name,year,age,requests"
+  for (i = 0; i < 50000; i++) print "P" i "," i % 4 + 1 "," i % 80 ",q" i % 7
+}' > applicants.csv
+"$PROGRAM" whole.table applicants.csv > out
+grep -qxF 'P49999 (line 50001): a, by row r1952' out
+grep -qxF 'Classified 50,000 of 50,000 applicants.' out
+
+# One row is missing, and an extra one disagrees with a single other.
+make_table 1669 > faulty.table
+echo 'extra | 1 | 7 | q0, q1, q2, q3, q4, q5, q6 | a' >> faulty.table
+code=0
+"$PROGRAM" faulty.table applicants.csv > out || code=$?
+[ "$code" = 1 ]
+grep -qxF '  Example:  year 3; age 3000000000; asks for q0, q2' out
+grep -qxF 'Conflict 1: row r127 (line 133) gives b, but row extra (line 2565) gives a' out
+grep -qxF 'The table fails: 1 gap and 1 conflict. Nobody was classified.' out
