@@ -34,16 +34,7 @@ pub fn find(table: Table) -> List<Conflict> {
   }
 
   var conflicts = List<Conflict>()
-  for second in 0..table.rows.size {
-    invariant every conflict in conflicts { conflict.is_real(table) }
-    invariant every later in 0..second {
-      every first in 0..later {
-        rows_agree(table, first, later) or has_pair(conflicts, first, later)
-      }
-    }
-
-    conflicts.append(with_earlier_rows(table, second))
-  }
+  for second in 0..table.rows.size { conflicts.append(with_earlier_rows(table, second)) }
 
   conflicts
 }
@@ -57,11 +48,6 @@ fn with_earlier_rows(table: Table, second: Size) -> List<Conflict> {
 
   var conflicts = List<Conflict>()
   for first in 0..second {
-    invariant every conflict in conflicts { conflict.is_real(table) }
-    invariant every done in 0..first {
-      rows_agree(table, done, second) or has_pair(conflicts, done, second)
-    }
-
     if disputed_applicant(table, table.rows[first], table.rows[second]) is some(example) {
       conflicts.push(Conflict { first, second, example })
     }

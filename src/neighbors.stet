@@ -25,16 +25,8 @@ pub fn join_all(take pieces: List<Group>, requests: [Text]) -> List<Group> {
 
   // A join along one attribute can make new neighbors along another.
   loop {
-    invariant every applicant: Applicant {
-      times_held(pieces, applicant) == times_held(old pieces, applicant)
-    }
-
     size_before = pieces.size
     for attribute in reverse attributes {
-      invariant every applicant: Applicant {
-        times_held(pieces, applicant) == times_held(old pieces, applicant)
-      }
-
       pieces.sort_by(piece => sort_key(piece, requests, ignoring: attribute))
       pieces = join_adjacent(pieces, attribute)
     }

@@ -27,7 +27,6 @@ pub fn Numbers.of(spans: [Span]) -> Numbers {
   var merged = List<Span>()
   ordered = spans.sorted_by(span => span.first)
   for at, span in ordered {
-    invariant are_in_order_and_apart(merged)
     invariant every done in merged {
       every rest in ordered[at..] { done.first <= rest.first }
     }

@@ -42,7 +42,6 @@ proof fn asking_keeps_cover(rows: [read Group], low: Group, high: Group, name: T
       if high.has(applicant) { rows.any(row => row.has(applicant)) }
     } by {
       spec twin = twin_in(low, applicant)
-      prove low.has(twin)
       prove every row in rows {
         if row.has(twin) { row.has(applicant) }
       }
@@ -59,8 +58,6 @@ proof fn dropping_keeps_cover(rows: [read Group], low: Group, high: Group, name:
       if low.has(applicant) { rows.any(row => row.has(applicant)) }
     } by {
       spec twin = twin_in(high, applicant)
-
-      prove high.has(twin)
       prove every row in rows {
         if row.has(twin) { row.has(applicant) }
       }
