@@ -1,6 +1,5 @@
 // A world that's small enough to try every applicant in it. Its model of matching is written from
 // the spec, and calls none of the code that it checks.
-import arrays
 import ./groups { Applicant, Group }
 import ./numbers { Numbers, Span }
 import ./tables { Row, Table }
@@ -132,15 +131,14 @@ pub fn made_sound(rules: [Rule]) -> List<Rule> {
 }
 
 fn only(applicant: Applicant) -> Conditions {
-  Conditions {
-    skips_year: arrays.map([0, 1, 2], at => years[at] != applicant.year),
-    skips_age: arrays.map([0, 1, 2, 3], at => ages[at] != applicant.age),
-    wishes: arrays.map([0, 1, 2], at => if applicant.requests.has(requests[at]) {
-      Wish.required
-    } else {
-      Wish.absent
-    }),
+  var conditions = Conditions { skips_year: [true; 3], skips_age: [true; 4], wishes: [:absent; 3] }
+  for at, year in years { conditions.skips_year[at] = year != applicant.year }
+  for at, age in ages { conditions.skips_age[at] = age != applicant.age }
+  for at, name in requests {
+    if applicant.requests.has(name) { conditions.wishes[at] = :required }
   }
+
+  conditions
 }
 
 // The rows of `table_text` start on the line after these.
