@@ -59,8 +59,17 @@ pub fn Checked.classify(self, applicant: Applicant) -> Decision? {
   Decision { outcome: rows[0].outcome, rows }
 }
 
+// This ignores the rows' line numbers, since moving a row in the file changes them.
 pub spec fn is_reordering(a: Table, b: Table) -> Bool {
-  identical(a.everyone, b.everyone) and is_permutation(a.rows, b.rows)
+  identical(a.everyone, b.everyone) and has_rows_of(a, b) and has_rows_of(b, a)
+}
+
+pub spec fn has_rows_of(table: Table, other: Table) -> Bool {
+  every row in other.rows {
+    any same in table.rows {
+      identical(same.conditions, row.conditions) and same.outcome == row.outcome
+    }
+  }
 }
 
 pub proof fn order_does_not_change_the_verdict(a: Table, b: Table) {
