@@ -18,3 +18,26 @@
    match them and no others.
 6. Reordering the rows changes neither whether the table passes nor anyone's outcome.
 7. An applicant with a value that the table doesn't declare is reported, and never given an outcome.
+
+## Other rules that a user would notice
+- Both files are UTF-8. A byte-order mark and CR LF line endings are accepted.
+- Years and ages are whole numbers from 0 up. A declaration may have holes, as in `1..4, 6`, but
+  each of its ranges needs both ends. `requests:` may be left empty.
+- Every number, request and outcome that a row names has to be declared. A range may step over a
+  hole.
+- A row can't leave a condition blank, or have a request both required and absent. So every row
+  matches someone.
+- Names are compared exactly, including their case. A name in a table can have spaces, but can't be
+  `*` or contain `,` `;` `|` `//` or a control character other than a tab. A request's name can't
+  start with `no `.
+- A comment needs a line of its own.
+- Every faulty row is reported at once. A mistake above the rows is reported alone.
+- An example has the lowest year and age, and the fewest requests, that show the problem.
+- Gaps are listed by year and then age, and don't depend on the order of the rows. They aren't always
+  the fewest possible. Conflicts are listed by their later row, and matching rows in table order.
+- The file of applicants isn't opened unless the table passes.
+- Its column titles may be in any case, and its blank rows are skipped. Commas separate requests too,
+  inside a quoted cell.
+- Two applicants may share a name, and are told apart by their lines. A blank name is invalid.
+- An applicant's row with the wrong number of cells spoils only that applicant. A faulty header or
+  broken quoting refuses the whole file.
