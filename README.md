@@ -44,7 +44,7 @@ in year, only in age or only in one request are reported as one.
 |-|-|
 | 0 | The table passes, and every applicant was classified. |
 | 1 | The table has gaps or conflicts. |
-| 2 | The command line is wrong, or a file is missing or malformed. |
+| 2 | The command line is wrong, a file is missing or malformed, or the output can't be written. |
 | 3 | The table passes, but some applicants were invalid. Each is listed as `NOT CLASSIFIED`, with the reason. |
 
 ## Writing a table
