@@ -1,5 +1,6 @@
 // These tests run the real main on a simulated machine.
 import server/scenarios { CommandResult, run_command, write_file }
+import ./groups { Applicant }
 import ./small_world { Rule, all_applicants, made_sound, table_text }
 
 const housing: [u8] = embed "../examples/housing.table"
@@ -117,6 +118,19 @@ test "nobody is classified from a file that can't be read" with scenarios {
   })
 }
 
+// What the model says after an applicant's name.
+fn expected_answer(rules: [Rule], applicant: Applicant) -> Text {
+  var names = List<Text>(), outcome = ""
+  for position, rule in rules {
+    if rule.conditions.matches(applicant) {
+      names.push("r{position}")
+      outcome = rule.outcome.name
+    }
+  }
+
+  "{outcome}, by {if names.size > 1 { "rows" } else { "row" }} {names.join(", ")}"
+}
+
 test "the whole output matches the model, for every applicant" (draft_rules: List<Rule>)
     with scenarios {
   rules = made_sound(draft_rules)
@@ -125,16 +139,7 @@ test "the whole output matches the model, for every applicant" (draft_rules: Lis
     "The table passes: {rules.size.with_noun("row", "rows")}, no gaps and no conflicts.\n"
   for at, applicant in all_applicants() {
     file.add("A{at},{applicant.year},{applicant.age},{applicant.requests.keys().join(";")}\n")
-    var names = List<Text>(), outcome = ""
-    for position, rule in rules {
-      if rule.conditions.matches(applicant) {
-        names.push("r{position}")
-        outcome = rule.outcome.name
-      }
-    }
-
-    noun = if names.size > 1 { "rows" } else { "row" }
-    expected.add("A{at} (line {at + 2}): {outcome}, by {noun} {names.join(", ")}\n")
+    expected.add("A{at} (line {at + 2}): {expected_answer(rules, applicant)}\n")
   }
 
   expected.add("Classified 96 of 96 applicants.\n")
@@ -142,5 +147,75 @@ test "the whole output matches the model, for every applicant" (draft_rules: Lis
     write_file("made.table", table_text(rules))
     write_file("all.csv", file)
     expect run_command("made.table all.csv") == CommandResult { stdout: expected }
+  })
+}
+
+// With only two names, most files have applicants who share one.
+type Name = ann | bo
+type Position = Int where 0 <= it < 96
+type Flaw = undeclared_year | undeclared_age | undeclared_request | bad_age | no_name | short_row
+data Application { name: Name, position: Position, flaw: Flaw?, is_repeated: Bool }
+
+// Returns the application's row in the file, and the name and the answer on its line.
+fn row_and_line(application: Application, rules: [Rule]) -> (Text, Text, Text) {
+  applicant = all_applicants()[application.position]
+  (name, year, age) = (application.name.name, applicant.year, applicant.age)
+  asked = applicant.requests.keys().join(";")
+  flaw = application.flaw
+    else return ("{name},{year},{age},{asked}", name, expected_answer(rules, applicant))
+  (row, reason): (Text, Text) = match flaw {
+    :undeclared_year => ("{name},3,{age},{asked}", "year 3 isn't declared (the table has 1..2, 4)")
+    :undeclared_age => ("{name},{year},21,{asked}", "age 21 isn't declared (the table has 17..20)")
+    :undeclared_request => (
+      "{name},{year},{age},{asked};sauna",
+      "the request \"sauna\" isn't declared (the table has {small_world.requests.join(", ")})",
+    )
+    :bad_age => ("{name},{year},x,{asked}", "can't read the age \"x\" as a whole number")
+    :no_name => (",{year},{age},{asked}", "the name is blank")
+    :short_row => ("{name},{year}", "expected 4 cells, but found 2")
+  }
+
+  (row, if flaw is :no_name { "Someone" } else { name }, "NOT CLASSIFIED: {reason}")
+}
+
+test "each row of the file gets its own line, and the count and exit code agree" (
+  draft_rules: List<Rule>,
+  applications: List<Application>,
+) with scenarios {
+  rules = made_sound(draft_rules)
+  var file = "name,year,age,requests\n", total = 0, valid = 0
+  var expected =
+    "The table passes: {rules.size.with_noun("row", "rows")}, no gaps and no conflicts.\n"
+  for application in applications {
+    (row, name, answer) = row_and_line(application, rules)
+    for _ in 0..1 + Int(application.is_repeated) {
+      total += 1
+      if application.flaw is none { valid += 1 }
+      file.add("{row}\n")
+      expected.add("{name} (line {total + 1}): {answer}\n")
+    }
+  }
+
+  expected.add("Classified {valid} of {total} applicant{if total == 1 { "" } else { "s" }}.\n")
+  with_tool(() => {
+    write_file("made.table", table_text(rules))
+    write_file("some.csv", file)
+    expect run_command("made.table some.csv")
+      == CommandResult { exit_code: if valid == total { 0 } else { 3 }, stdout: expected }
+  })
+}
+
+test "applicants who share a name are told apart by their lines" with scenarios {
+  expected = """
+    The table passes: 6 rows, no gaps and no conflicts.
+    Sam Lee (line 2): Supervised hall, by row minors
+    Sam Lee (line 3): Waiting list, by row returning
+    Sam Lee (line 4): Waiting list, by row returning
+    Classified 3 of 3 applicants.
+
+    """
+  with_tool(() => {
+    write_file("sams.csv", "name,year,age,requests\nSam Lee,1,17,\nSam Lee,2,21,\nSam Lee,2,21,\n")
+    expect run_command("housing.table sams.csv") == CommandResult { stdout: expected }
   })
 }

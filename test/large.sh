@@ -26,6 +26,7 @@ awk 'BEGIN {
 "$PROGRAM" whole.table applicants.csv > out
 grep -qxF 'P49999 (line 50001): a, by row r1952' out
 grep -qxF 'Classified 50,000 of 50,000 applicants.' out
+[ "$(grep -c '^P[0-9]* (line ' out)" = 50000 ]
 
 # One row is missing, and an extra one disagrees with a single other.
 make_table 1669 > faulty.table
