@@ -20,6 +20,17 @@ test "the order of the rows doesn't change the gaps" (a: List<Rule>, b: List<Rul
   expect find(table_of(a + b)) == find(table_of(b + a.reversed()))
 }
 
+test "the gaps are in order of year and then age" (rules: List<Rule>) {
+  found = find(table_of(rules))
+  for at in 1..found.size {
+    (earlier, later) = (found[at - 1], found[at])
+    expect earlier.example.year <= later.example.year
+    if earlier.applicants.years == later.applicants.years {
+      expect earlier.example.age <= later.example.age
+    }
+  }
+}
+
 test "a table with no rows is one gap" {
   expect find(table_of([])).map(gap => gap.applicants) == [everyone()]
 }

@@ -1,5 +1,7 @@
 // These read the report as an officer would, and judge what it says by the model.
-import ./small_world { Rule, all_applicants, conflicting_pairs, preamble, table_of, table_text }
+import ./small_world {
+  Conditions, Rule, Wish, all_applicants, conflicting_pairs, preamble, table_of, table_text,
+}
 import ./table_file
 
 fn report_lines(table: Table) -> List<Text> {
@@ -39,6 +41,84 @@ test "each printed example really has its problem" (rules: List<Rule>) {
   }
 
   expect seen == pairs.size
+}
+
+// Whether a part of a Who line, such as "age 17..18, 20", is true of the applicant.
+fn part_is_true_of(part: Str, applicant: Applicant) -> Bool {
+  if part is "any year" | "any age" | "any requests" { return true }
+  if part.strip_prefix("year ") is some(ranges) { return ranges_have(ranges, applicant.year) }
+  if part.strip_prefix("age ") is some(ranges) { return ranges_have(ranges, applicant.age) }
+  if part.strip_prefix("asks for ") is some(names) {
+    return names.split_text(", ").all(name => applicant.requests.has(name))
+  }
+
+  names = part.strip_prefix("doesn't ask for ") else panic("a Who line has no other parts")
+  not names.split_text(" or ").any(name => applicant.requests.has(name))
+}
+
+fn ranges_have(ranges: Str, number: Int) -> Bool {
+  ranges.split_text(", ").any(range => {
+    (first, last) = range.cut_text("..")
+    (some(low), some(high)) =
+      (first.to_int(), (last else first).to_int()) else panic("a range has two numbers")
+    low <= number <= high
+  })
+}
+
+// The applicants whom a Who line describes, simplest first.
+fn described_by(line: Str) -> List<Applicant> {
+  who = line.strip_prefix("  Who:      ") else panic("this is a Who line")
+  parts = who.split_text("; ")
+  all_applicants().filter(applicant => parts.all(part => part_is_true_of(part, applicant)))
+}
+
+test "a Who line describes just its group" (conditions: Conditions) {
+  expect described_by("  Who:      {describe_group(conditions.group(), small_world.everyone())}")
+    == all_applicants().filter(applicant => conditions.matches(applicant))
+}
+
+test "the gaps' Who lines describe each applicant who's left out, once" (rules: List<Rule>) {
+  lines = report_lines(table_of(rules))
+  var described = List<Applicant>(), found = 0
+  for at, line in lines {
+    if line.starts_with("Gap ") {
+      (members, example) = (described_by(lines[at + 1]), example_in(lines[at + 2]))
+      found += 1
+      expect line == "Gap {found}: no row covers these applicants"
+      expect example == members[0]
+      described.append(members)
+    }
+  }
+
+  for applicant in all_applicants() {
+    is_covered = rules.any(rule => rule.conditions.matches(applicant))
+    expect described.count(each => each == applicant) == if is_covered { 0 } else { 1 }
+  }
+
+  if lines.last() is some(summary) {
+    gap_count = found.with_noun("gap")
+    conflict_count = conflicting_pairs(rules).size.with_noun("conflict")
+    expect summary == "The table fails: {gap_count} and {conflict_count}. Nobody was classified."
+  }
+}
+
+test "a conflict's Who line describes the applicants who match both rows" (rules: List<Rule>) {
+  lines = report_lines(table_of(rules))
+  for at, (a, b) in conflicting_pairs(rules) {
+    title = lines.find_where(line => line.starts_with("Conflict {at + 1}: "))
+      else panic("each conflict is reported")
+    both = all_applicants()
+      .filter(each => rules[a].conditions.matches(each) and rules[b].conditions.matches(each))
+    expect described_by(lines[title + 1]) == both
+    expect example_in(lines[title + 2]) == both[0]
+  }
+}
+
+test "a Who line can have both required and absent requests" {
+  wishes: [Wish; 3] = [:absent, :required, :absent]
+  conditions = Conditions { skips_year: [false, true, false], skips_age: [false; 4], wishes }
+  expect describe_group(conditions.group(), small_world.everyone())
+    == "year 1, 4; any age; asks for quiet room; doesn't ask for step-free access or own bathroom"
 }
 
 test "pasting in the suggested rows fills every gap, and adds no conflict" (rules: List<Rule>) {
