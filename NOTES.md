@@ -31,7 +31,8 @@
   `*` or contain `,` `;` `|` `//` or a control character other than a tab. A request's name can't
   start with `no `.
 - A comment needs a line of its own.
-- Every faulty row is reported at once. A mistake above the rows is reported alone.
+- Every faulty row is reported at once, with its first mistake. A row that repeats an earlier row's
+  name is faulty, even if that row is too. A mistake above the rows is reported alone.
 - An example has the lowest year and age, and the fewest requests, that show the problem.
 - Gaps are listed by year and then age, and don't depend on the order of the rows. They aren't always
   the fewest possible. Conflicts are listed by their later row, and matching rows in table order.

@@ -107,12 +107,13 @@ fn not_declared(key: Str) -> Mistake {
 fn read_rows(lines: [Line], declared: Declared) -> List<Row> {
   var rows = List<Row>(), mistakes = List<LineMistake>(), line_of_name = Map<Text, Int>()
   for line in lines {
+    // A faulty row still takes its name, or mending it would uncover another mistake.
+    first_use = line_of_name.get_or_insert(line.first_cell(), line.number)
     row = read_row(line, declared) catch e {
       mistakes.push(LineMistake { line: line.number, message: e.message })
       continue
     }
 
-    first_use = line_of_name.get_or_insert(row.name, row.line)
     if first_use != row.line {
       message = "line {first_use} already has a row named \"{row.name}\""
       mistakes.push(LineMistake { line: row.line, message })
@@ -124,6 +125,8 @@ fn read_rows(lines: [Line], declared: Declared) -> List<Row> {
   if not mistakes.is_empty() { fail Unreadable { mistakes } }
   rows
 }
+
+fn Line.first_cell(self) -> Str { unicode.trim(@text.cut('|').0) }
 
 fn read_row(line: Line, declared: Declared) -> Row {
   refuse_stray_text(line.text)

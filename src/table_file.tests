@@ -61,6 +61,13 @@ test "every faulty row is reported" {
   ]
 }
 
+test "a repeated name is reported even if its first row is faulty" {
+  expect mistakes(preamble + "a | 3 | * | * | hall\na | * | * | * | hall\n") == [
+    "6: year 3 isn't declared (the table has 1..2, 4)",
+    "7: line 6 already has a row named \"a\"",
+  ]
+}
+
 test "a damaged table is refused, or has only rows that match someone" (at: u8, byte: u8?) {
   var bytes = concat([preamble, "a | 1..2, 4 | ..19 | quiet room, no own bathroom | hall\n"])
   index = Int(at) % bytes.size

@@ -37,3 +37,10 @@ code=0
 grep -qxF '  Example:  year 3; age 3000000000; asks for q0, q2' out
 grep -qxF 'Conflict 1: row r127 (line 133) gives b, but row extra (line 2565) gives a' out
 grep -qxF 'The table fails: 1 gap and 1 conflict. Nobody was classified.' out
+
+# Every row names an outcome that isn't declared, and each one is reported.
+sed 's/^outcomes: .*/outcomes: c/' whole.table > misspelled.table
+code=0
+"$PROGRAM" misspelled.table 2> err || code=$?
+[ "$code" = 2 ]
+[ "$(grep -c "isn't declared" err)" = 2560 ]
