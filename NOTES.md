@@ -34,6 +34,7 @@
 - Every faulty row is reported at once, with its first mistake. A row that repeats an earlier row's
   name is faulty, even if that row is too. A mistake above the rows is reported alone.
 - An example has the lowest year and age, and the fewest requests, that show the problem.
+- "Asks for nothing" means no requests. A request that's really called `nothing` is shown in quotes.
 - Gaps are listed by year and then age, and don't depend on the order of the rows. They aren't always
   the fewest possible. Conflicts are listed by their later row, and matching rows in table order.
 - The file of applicants isn't opened unless the table passes.

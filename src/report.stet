@@ -8,6 +8,8 @@ import ./gaps { Gap }
 import ./groups { Applicant, Group }
 import ./tables { Row, Table }
 
+const no_requests = "nothing"
+
 pub fn passed(checked: Checked) -> Text {
   "The table passes: {checked.table.rows.size.with_noun("row", "rows")}, no gaps and no conflicts.\n"
 }
@@ -64,7 +66,7 @@ fn describe_group(group: Group, everyone: Group) -> Text {
 
 fn describe_applicant(applicant: Applicant, everyone: Group) -> Text {
   requests = if applicant.requests.is_empty() {
-    "nothing"
+    no_requests
   } else {
     listed(applicant.requests, everyone)
   }
@@ -74,7 +76,12 @@ fn describe_applicant(applicant: Applicant, everyone: Group) -> Text {
 
 // Lists requests in the order that the table declares them.
 fn listed(requests: Set<Text>, everyone: Group, separator: Str = ", ") -> Text {
-  everyone.allowed.keys().filter(name => requests.has(name)).join(separator)
+  everyone.allowed.keys().filter(name => requests.has(name)).map(shown_request).join(separator)
+}
+
+// Without the quotes, someone who makes this request would seem to make none.
+fn shown_request(name: Text) -> Text {
+  if name == no_requests { "\"{name}\"" } else { name }
 }
 
 pub data Listing { text: Text, unclassified: Int }

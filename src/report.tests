@@ -144,3 +144,12 @@ test "a table with no rows leaves out everyone" {
     "The table fails: 1 gap and 0 conflicts. Nobody was classified.",
   ]
 }
+
+test "a request that's called nothing isn't mistaken for no requests" {
+  declarations = preamble.replace("own bathroom", "nothing")
+  expect report_lines(table_file.read(declarations + "a | * | * | no nothing | hall"))[1..4] == [
+    "  Who:      any year; any age; asks for \"nothing\"",
+    "  Example:  year 1; age 17; asks for \"nothing\"",
+    "  As a row: NAME | * | * | nothing | OUTCOME",
+  ]
+}
