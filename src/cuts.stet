@@ -1,5 +1,6 @@
-// Cuts a group of applicants in two, as the search for gaps does. Any cut gives the right answer,
-// so the choice only affects how fast the search is, and how its gaps are grouped.
+// Cuts a group of applicants in two, as the search for gaps does. Any cut through the group gives
+// the right answer, so the choice only affects how fast the search is, and how its gaps are
+// grouped.
 part proofs/cuts
 
 import ./groups { Applicant, Group }
@@ -21,8 +22,30 @@ pub spec fn covers(rows: [read Group], group: Group) -> Bool {
   }
 }
 
-// Each row has to cover part of the group, but not all of it.
+// Each row covers part of the group, but not all of it.
+pub spec fn all_cover_part(rows: [read Group], group: Group) -> Bool {
+  rows.size > 0 and every row in rows { row.may_overlap(group) and not row.includes(group) }
+}
+
+// No search can cut a group more often than this on its way to one piece.
+pub spec fn room_to_cut(group: Group) -> Int {
+  claim result >= 0
+
+  group.years.width() + group.ages.width() + open_request_count(group)
+}
+
+spec fn open_request_count(group: Group) -> Int {
+  group.allowed.keys().count(name => not group.required.has(name))
+}
+
 pub fn halve(group: Group, rows: [read Group]) -> Halves {
+  proved require all_cover_part(rows, group)
+  claim never panics
+
+  // So the search can't go on forever.
+  claim room_to_cut(result.first) < room_to_cut(group)
+  claim room_to_cut(result.second) < room_to_cut(group)
+
   // Each member is in exactly one half, and nobody else is in either.
   claim every applicant: Applicant {
     group.has(applicant) == (result.first.has(applicant) or result.second.has(applicant))
@@ -51,6 +74,10 @@ pub fn halve(group: Group, rows: [read Group]) -> Halves {
 }
 
 fn sides(group: Group, cut: Cut) -> (Group, Group) {
+  claim if divides(cut, group) {
+    room_to_cut(result.0) < room_to_cut(group) and room_to_cut(result.1) < room_to_cut(group)
+  }
+
   var low = copy group, high = copy group
   match cut {
     :after_year(edge) => (low.years, high.years) = split_after(group.years, edge)
@@ -65,39 +92,121 @@ fn sides(group: Group, cut: Cut) -> (Group, Group) {
 }
 
 fn split_after(numbers: Numbers, edge: Edge) -> (Numbers, Numbers) {
-  low = Span { first: Int.min_value(), last: edge }
-  high = Span { first: edge + 1, last: Int.max_value() }
-  (numbers.within(low), numbers.within(high))
-}
-
-// The rows that come closest to covering the group vote on what to cut, since that settles one side
-// soonest. Ties go by the attribute, so that the order of the rows makes no difference.
-fn choose(group: Group, rows: [read Group]) -> Cut {
-  unsettled = rows.map(row => unsettled_attributes(group, row))
-  fewest = unsettled.map(attributes => attributes.size).min() else panic("there's a row")
-  var votes = Map<Attribute, Int>()
-  for attributes in unsettled {
-    if attributes.size == fewest {
-      for attribute in attributes { votes.increment(attribute) }
-    }
+  claim if numbers.surrounds(edge) {
+    result.0.width() < numbers.width() and result.1.width() < numbers.width()
   }
 
-  ranked = votes.entry_list()
-  winner = ranked.min_by(vote => (-vote.value, tie_break(group, vote.key)))
-    else panic("a row that covers only part of a group has an unsettled condition")
-  match winner.key {
+  low = Span { first: Int.min_value(), last: edge }
+  high = Span { first: edge + 1, last: Int.max_value() }
+  halves = (numbers.within(low), numbers.within(high))
+  proof lies_between_its_ends(halves.0)
+  proof lies_between_its_ends(halves.1)
+  proof lies_between_its_ends(numbers)
+  halves
+}
+
+// Whether the cut passes through the group, and not beside it.
+spec fn divides(cut: Cut, group: Group) -> Bool {
+  match cut {
+    :after_year(edge) => group.years.surrounds(edge)
+    :after_age(edge) => group.ages.surrounds(edge)
+    :on_request(name) => group.allowed.has(name) and not group.required.has(name)
+  }
+}
+
+fn choose(group: Group, rows: [read Group]) -> Cut {
+  proved require all_cover_part(rows, group)
+  claim divides(result, group)
+
+  prove every row in rows {
+    if not row.years.includes(group.years) {
+      any span in row.years.spans { ends_inside(span, group.years) }
+    }
+  } by {
+    has_an_end_inside(row.years, group.years)
+  }
+
+  prove every row in rows {
+    if not row.ages.includes(group.ages) {
+      any span in row.ages.spans { ends_inside(span, group.ages) }
+    }
+  } by {
+    has_an_end_inside(row.ages, group.ages)
+  }
+
+  match elected_attribute(group, rows) {
     :year => :after_year(middle_edge(group.years, rows.flat_map(row => row.years.spans)))
     :age => :after_age(middle_edge(group.ages, rows.flat_map(row => row.ages.spans)))
     :request(name) => :on_request(name)
   }
 }
 
-// The attributes on which only some of the group's members meet the row's condition.
+// The rows that come closest to covering the group vote on what to cut, since that settles one side
+// soonest. Ties go by the attribute, so that the order of the rows makes no difference.
+fn elected_attribute(group: Group, rows: [read Group]) -> Attribute {
+  proved require all_cover_part(rows, group)
+  claim never panics
+  claim is_candidate(result, group, rows)
+
+  unsettled = rows.map(row => unsettled_attributes(group, row))
+  fewest = unsettled.map(attributes => attributes.size).min() else panic("there's a row")
+  var votes = Map<Attribute, Int>()
+  prove every attributes in unsettled { attributes.size > 0 }
+  prove every attributes in unsettled {
+    every attribute in attributes { is_candidate(attribute, group, rows) }
+  }
+
+  for at, attributes in unsettled {
+    invariant every attribute, count in votes { count > 0 and is_candidate(attribute, group, rows) }
+    invariant votes.size > 0 or every done in unsettled[..at] { done.size != fewest }
+
+    if attributes.size == fewest {
+      spec before = votes.size
+      for position, attribute in attributes {
+        invariant every voted, count in votes { count > 0 and is_candidate(voted, group, rows) }
+        invariant votes.size >= before and (position == 0 or votes.size > 0)
+
+        votes.increment(attribute)
+      }
+    }
+  }
+
+  ranked = votes.entry_list()
+  winner = ranked.min_by(vote => (-vote.value, tie_break(group, vote.key)))
+    else panic("a row that covers only part of a group has an unsettled condition")
+  winner.key
+}
+
+spec fn is_candidate(attribute: Attribute, group: Group, rows: [read Group]) -> Bool {
+  any row in rows { is_unsettled(attribute, group, row) }
+}
+
+// Whether only some of the group's members meet the row's condition on the attribute.
+spec fn is_unsettled(attribute: Attribute, group: Group, row: Group) -> Bool {
+  match attribute {
+    :year => not row.years.includes(group.years)
+    :age => not row.ages.includes(group.ages)
+    :request(name) => group.allowed.has(name)
+      and not group.required.has(name)
+      and (row.required.has(name) or not row.allowed.has(name))
+  }
+}
+
 fn unsettled_attributes(group: Group, row: Group) -> List<Attribute> {
+  claim never panics
+  claim every attribute in result { is_unsettled(attribute, group, row) }
+  claim if row.may_overlap(group) and not row.includes(group) { result.size > 0 }
+
   var attributes = List<Attribute>()
   if not row.years.includes(group.years) { attributes.push(:year) }
   if not row.ages.includes(group.ages) { attributes.push(:age) }
+  spec before = attributes.size
   for name in group.allowed {
+    invariant attributes.size >= before
+    invariant attributes.size > 0 or every done in group.allowed {
+      _rest.has(done) or not is_unsettled(:request(done), group, row)
+    }
+
     if not group.required.has(name) and (row.required.has(name) or not row.allowed.has(name)) {
       attributes.push(:request(name))
     }
@@ -115,8 +224,16 @@ fn tie_break(group: Group, attribute: Attribute) -> Int {
   }
 }
 
+spec fn ends_inside(span: Span, numbers: Numbers) -> Bool {
+  numbers.surrounds(span.first - 1) or numbers.surrounds(span.last)
+}
+
 // Of the places inside `numbers` where a span starts or ends, returns the middle one.
 fn middle_edge(numbers: Numbers, spans: [Span]) -> Edge {
+  proved require any span in spans { ends_inside(span, numbers) }
+  claim never panics
+  claim numbers.surrounds(result)
+
   (some(lowest), some(highest)) =
     (numbers.lowest(), numbers.highest()) else panic("a group that a row overlaps isn't empty")
   var edges = List<Edge>()

@@ -21,6 +21,10 @@ pub data Findings { gaps: List<Gap>, conflicts: List<Conflict> }
 pub type Verdict = passed(Checked) | failed(Findings)
 
 pub fn check(table: Table) -> Verdict {
+  // The check ends without a crash. The stack only has to hold the cuts that lead to one piece.
+  claim terminates
+  claim never panics except ["deep recursion"]
+
   // Every sound table passes, and no other does.
   claim (result is :passed(_)) == is_sound(table)
   claim match result {
@@ -41,6 +45,7 @@ pub data Decision { outcome: Str, rows: List<read Row> }
 
 // Returns none for an applicant who has a value that the table doesn't declare.
 pub fn Checked.classify(self, applicant: Applicant) -> Decision? {
+  claim never panics
   claim (result is not none) == @table.is_valid(applicant)
   claim if result is some(decision) {
     identical(decision.rows, @table.rows.filter(row => row.matches(applicant)))
@@ -54,7 +59,6 @@ pub fn Checked.classify(self, applicant: Applicant) -> Decision? {
     if row.matches(applicant) { rows.push(row) }
   }
 
-  // A claim only covers the calls that return, so this shows that the next line can't panic.
   prove rows.size > 0
   Decision { outcome: rows[0].outcome, rows }
 }

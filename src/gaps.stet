@@ -31,6 +31,8 @@ fn uncovered(group: Group, rows: [read Group]) -> List<Group> {
       == if group.has(applicant) and not rows.any(row => row.has(applicant)) { 1 } else { 0 }
   }
 
+  decreases cuts.room_to_cut(group)
+
   nearby = rows.filter(row => row.may_overlap(group))
   if nearby.is_empty() { return [group] }
   if nearby.any(row => row.includes(group)) { return [] }

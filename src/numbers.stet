@@ -69,6 +69,18 @@ pub fn Numbers.lowest(self) -> Int? {
 
 pub fn Numbers.highest(self) -> Int? { @spans.last()?.last }
 
+// The distance from the lowest number to the highest.
+pub spec fn Numbers.width(self) -> Int {
+  claim result >= 0
+
+  if @spans.is_empty() { 0 } else { @spans[@spans.size - 1].last - @spans[0].first }
+}
+
+// Whether the set has a number at or below the edge, and another above it.
+pub spec fn Numbers.surrounds(self, edge: Int) -> Bool {
+  not @spans.is_empty() and @spans[0].first <= edge < @spans[@spans.size - 1].last
+}
+
 pub fn Numbers.union(self, other: Numbers) -> Numbers {
   claim every number: Int { result.has(number) == (@has(number) or other.has(number)) }
 

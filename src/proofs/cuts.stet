@@ -1,8 +1,8 @@
-// Why one side of a cut can settle the other: each applicant there has a twin on the harder side,
-// and the row that matches the twin matches them too.
+// Why there's always somewhere to cut, and why one side of a cut can settle the other.
 part of cuts
 
-// The two groups are the sides of a cut on the request.
+// One side settles the other because each applicant there has a twin on the harder side, and the
+// row that matches the twin matches them too. The two groups are the sides of a cut on the request.
 spec fn are_twins(low: Group, high: Group, name: Text) -> Bool {
   identical(low.years, high.years)
     and identical(low.ages, high.ages)
@@ -61,6 +61,25 @@ proof fn dropping_keeps_cover(rows: [read Group], low: Group, high: Group, name:
       prove every row in rows {
         if row.has(twin) { row.has(applicant) }
       }
+    }
+  }
+}
+
+proof fn has_an_end_inside(condition: Numbers, numbers: Numbers) {
+  claim if condition.overlaps(numbers) and not condition.includes(numbers) {
+    any span in condition.spans { ends_inside(span, numbers) }
+  }
+}
+
+proof fn lies_between_its_ends(numbers: Numbers) {
+  claim if numbers.spans.size > 0 {
+    numbers.has(numbers.spans[0].first) and numbers.has(numbers.spans[numbers.spans.size - 1].last)
+  }
+
+  claim every number: Int {
+    if numbers.has(number) {
+      numbers.spans.size > 0
+        and numbers.spans[0].first <= number <= numbers.spans[numbers.spans.size - 1].last
     }
   }
 }
