@@ -22,6 +22,14 @@ pub spec fn has_pair(conflicts: [Conflict], first: Int, second: Int) -> Bool {
   conflicts.any(conflict => conflict.first == first and conflict.second == second)
 }
 
+pub spec fn are_in_order(conflicts: [Conflict]) -> Bool {
+  every at, later in conflicts {
+    every before in 0..at {
+      (conflicts[before].second, conflicts[before].first) < (later.second, later.first)
+    }
+  }
+}
+
 pub fn find(table: Table) -> List<Conflict> {
   // There are no false alarms.
   claim every conflict in result { conflict.is_real(table) }
@@ -33,8 +41,15 @@ pub fn find(table: Table) -> List<Conflict> {
     }
   }
 
+  // No pair is repeated, since they're in order of their later row and then their earlier one.
+  claim are_in_order(result)
+
   var conflicts = List<Conflict>()
-  for second in 0..table.rows.size { conflicts.append(with_earlier_rows(table, second)) }
+  for second in 0..table.rows.size {
+    invariant are_in_order(conflicts) and every conflict in conflicts { conflict.second < second }
+
+    conflicts.append(with_earlier_rows(table, second))
+  }
 
   conflicts
 }
@@ -46,8 +61,12 @@ fn with_earlier_rows(table: Table, second: Size) -> List<Conflict> {
     rows_agree(table, first, second) or has_pair(result, first, second)
   }
 
+  claim are_in_order(result) and every conflict in result { conflict.second == second }
+
   var conflicts = List<Conflict>()
   for first in 0..second {
+    invariant are_in_order(conflicts) and every conflict in conflicts { conflict.first < first }
+
     if disputed_applicant(table, table.rows[first], table.rows[second]) is some(example) {
       conflicts.push(Conflict { first, second, example })
     }

@@ -23,6 +23,17 @@ pub fn Group.example(self) -> Applicant? {
     none => every applicant: Applicant { not @has(applicant) }
   }
 
+  // No member has a lower year or age, or does without one of its requests.
+  claim if result is some(simplest) {
+    every other: Applicant {
+      if @has(other) {
+        simplest.year <= other.year
+          and simplest.age <= other.age
+          and other.requests.has_all(simplest.requests)
+      }
+    }
+  }
+
   if not @allowed.has_all(@required) { return none }
   Applicant { year: try @years.lowest(), age: try @ages.lowest(), requests: @required }
 }

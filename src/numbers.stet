@@ -60,7 +60,9 @@ fn joined(a: Span, b: Span) -> Span? {
 
 pub fn Numbers.lowest(self) -> Int? {
   claim match result {
-    some(number) => @has(number)
+    some(number) => @has(number) and every other: Int {
+      if @has(other) { number <= other }
+    }
     none => every number: Int { not @has(number) }
   }
 
