@@ -1,6 +1,7 @@
 // The syntax of one cell or declaration: lists of names, numbers and ranges, and requests.
 import unicode
 import ./groups { Group }
+import ./meaning
 import ./numbers { Numbers, Span }
 
 pub data Mistake { message: Text }
@@ -9,6 +10,8 @@ pub const any_value = "*"
 const absent_prefix = "no "
 
 pub fn split_trimmed(text: Str, separator: Ascii) -> List<Str> {
+  claim result == meaning.pieces(text, separator)
+
   text.split(separator).map(part => unicode.trim(part))
 }
 
@@ -52,6 +55,13 @@ pub fn read_number(text: Str) -> Int? { Int.of(try text.parse_digits(10)) }
 
 // Reads "3", "1..4", "21.." or "..17" as its two ends. An end that's left open is none.
 fn read_ends(item: Str) -> (Int?, Int?) {
+  claim succeeds == meaning.is_number_or_range(item)
+  claim if succeeds {
+    result == meaning.ends_of(item) and every number: Int {
+      meaning.item_has(item, number) == ((result.0 else number) <= number <= (result.1 else number))
+    }
+  }
+
   (before, after) = item.cut_text("..")
   (first, last) = (unicode.trim(before), unicode.trim(after else before))
   ends = (read_number(first), read_number(last))
@@ -70,6 +80,11 @@ fn read_ends(item: Str) -> (Int?, Int?) {
 }
 
 pub fn read_declared_numbers(text: Str) -> Numbers {
+  claim succeeds == meaning.is_closed_list(text)
+  claim if succeeds {
+    every number: Int { result.has(number) == meaning.list_has(text, number) }
+  }
+
   Numbers.of(split_trimmed(text, ',').map(item => {
     (some(first), some(last)) = read_ends(item)
       else fail Mistake { message: "a declared range needs both its ends, unlike {item}" }
@@ -79,19 +94,32 @@ pub fn read_declared_numbers(text: Str) -> Numbers {
 
 // Reads a condition on the year or the age, which `attribute` names for messages.
 pub fn read_numbers(text: Str, attribute: Str, declared: Numbers) -> Numbers {
-  if text == any_value { return declared }
-  spans = split_trimmed(text, ',').map(item => {
-    (first, last) = read_ends(item)
-    for end in [first, last] {
-      if end is some(number) and not declared.has(number) {
-        fail undeclared_number(attribute, number, declared)
-      }
+  claim succeeds == meaning.is_number_condition(text, declared)
+  claim if succeeds {
+    every number: Int {
+      result.has(number) == (declared.has(number) and meaning.number_meets(text, number))
     }
+  }
 
-    Span { first: first else Int.min_value(), last: last else Int.max_value() }
-  })
-
+  if text == any_value { return declared }
+  spans = split_trimmed(text, ',').map(item => read_span(item, attribute, declared))
   Numbers.of(spans).intersection(declared)
+}
+
+fn read_span(item: Str, attribute: Str, declared: Numbers) -> Span {
+  claim succeeds == meaning.is_declared_item(item, declared)
+  claim if succeeds {
+    every number: Int { result.has(number) == meaning.item_has(item, number) }
+  }
+
+  (first, last) = read_ends(item)
+  for end in [first, last] {
+    if end is some(number) and not declared.has(number) {
+      fail undeclared_number(attribute, number, declared)
+    }
+  }
+
+  Span { first: first else Int.min_value(), last: last else Int.max_value() }
 }
 
 pub fn undeclared_number(attribute: Str, number: Int, declared: Numbers) -> Mistake {

@@ -1,0 +1,71 @@
+// What the text of a table means, as README.md gives it. The readers are proved to agree with this,
+// so it mustn't call them, or share their constants.
+import unicode
+import ./numbers { Numbers }
+
+// The cells of a row, or the items of a list.
+pub spec fn pieces(text: Str, separator: Ascii) -> [Str] {
+  text.split(separator).map(piece => unicode.trim(piece))
+}
+
+pub spec fn number_in(text: Str) -> Int? { unicode.trim(text).parse_digits(10) }
+
+pub spec fn is_blank(text: Str) -> Bool { unicode.trim(text).is_empty() }
+
+// The item is a number, or a range that includes its ends and may leave one open.
+pub spec fn item_has(item: Str, number: Int) -> Bool {
+  match item.cut_text("..") {
+    (only, none) => number_in(only) == number
+    (from, some(to)) => (is_blank(from) or (number_in(from) is some(low) and low <= number))
+      and (is_blank(to) or (number_in(to) is some(high) and number <= high))
+  }
+}
+
+pub spec fn list_has(list: Str, number: Int) -> Bool {
+  any item in pieces(list, ',') { item_has(item, number) }
+}
+
+pub spec fn number_meets(cell: Str, number: Int) -> Bool { cell == "*" or list_has(cell, number) }
+
+pub spec fn is_number_or_range(item: Str) -> Bool {
+  match item.cut_text("..") {
+    (only, none) => number_in(only) is not none
+    (from, some(to)) => match (number_in(from), number_in(to)) {
+      (some(low), some(high)) => low <= high
+      (some(_), none) => is_blank(to)
+      (none, some(_)) => is_blank(from)
+      (none, none) => false
+    }
+  }
+}
+
+// The numbers that are written at an item's two ends. A lone number is both.
+pub spec fn ends_of(item: Str) -> (Int?, Int?) {
+  (from, to) = item.cut_text("..")
+  (number_in(from), number_in(to else from))
+}
+
+pub spec fn is_closed_list(list: Str) -> Bool {
+  every item in pieces(list, ',') {
+    is_number_or_range(item) and ends_of(item) is (some(_), some(_))
+  }
+}
+
+pub spec fn is_declared_item(item: Str, declared: Numbers) -> Bool {
+  is_number_or_range(item)
+    and (if ends_of(item).0 is some(low) { declared.has(low) })
+    and (if ends_of(item).1 is some(high) { declared.has(high) })
+}
+
+pub spec fn is_number_condition(cell: Str, declared: Numbers) -> Bool {
+  cell == "*" or every item in pieces(cell, ',') { is_declared_item(item, declared) }
+}
+
+// A check on the definitions above, from the writer's side.
+pub proof fn written_numbers_mean_what_they_say(low: Int, high: Int, number: Int) {
+  require 0 <= low <= high <= Int.max_value()
+  claim item_has("{low}", number) == (number == low)
+  claim item_has("{low}..{high}", number) == (low <= number <= high)
+  claim item_has("{low}..", number) == (low <= number)
+  claim item_has("..{high}", number) == (number <= high)
+}
