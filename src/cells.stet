@@ -17,6 +17,8 @@ pub fn split_trimmed(text: Str, separator: Ascii) -> List<Str> {
 
 // Reads a row's name, an outcome or a request. `kind` is for messages, as in "an outcome".
 pub fn read_name(text: Str, kind: Str) -> Text {
+  claim if meaning.is_name(text) { succeeds and result == text } else { fails }
+
   if text.is_empty() { fail Mistake { message: "{kind} is missing" } }
   if text == any_value or text.has(',') or text.has(';') or text.has('|') {
     fail Mistake { message: "\"{text}\" can't be {kind}: a name isn't *, and has none of , ; |" }
@@ -26,8 +28,17 @@ pub fn read_name(text: Str, kind: Str) -> Text {
 }
 
 pub fn read_declared_names(text: Str, kind: Str) -> Set<Text> {
+  claim succeeds == meaning.are_distinct_names(meaning.pieces(text, ','))
+  claim if succeeds {
+    every name: Text { result.has(name) == meaning.pieces(text, ',').has(name) }
+  }
+
   var names = Set<Text>()
-  for item in split_trimmed(text, ',') {
+  items = split_trimmed(text, ',')
+  for at, item in items {
+    invariant meaning.are_distinct_names(items[..at])
+    invariant every name: Text { names.has(name) == items[..at].has(name) }
+
     if not names.add(read_name(item, kind)) {
       fail Mistake { message: "\"{item}\" is declared twice" }
     }
@@ -37,6 +48,11 @@ pub fn read_declared_names(text: Str, kind: Str) -> Set<Text> {
 }
 
 pub fn read_declared_requests(text: Str) -> Set<Text> {
+  claim succeeds == meaning.is_request_list(text)
+  claim if succeeds {
+    every name: Text { result.has(name) == meaning.lists_name(text, name) }
+  }
+
   if text.is_empty() { return Set() }
   names = read_declared_names(text, "a request")
   for name in names {
@@ -133,10 +149,36 @@ pub fn undeclared_name(kind: Str, name: Str, declared: Set<Text>) -> Mistake {
 
 // Reads a condition on requests, and returns those that it requires and those that it allows.
 pub fn read_requests(text: Str, declared: Set<Text>) -> (Set<Text>, Set<Text>) {
+  claim succeeds == meaning.is_requests_condition(text, declared)
+  claim if succeeds {
+    every asked: Set<Text> {
+      (asked.has_all(result.0) and result.1.has_all(asked))
+        == (declared.has_all(asked) and meaning.requests_meet(text, asked))
+    }
+  }
+
+  // So someone can meet the condition.
+  claim if succeeds { result.1.has_all(result.0) }
+
   if text == any_value { return (Set(), declared) }
   var required = Set<Text>(), absent = Set<Text>()
-  for item in split_trimmed(text, ',') {
+  items = split_trimmed(text, ',')
+  for at, item in items {
+    invariant meaning.are_consistent_requests(items[..at], declared)
+    invariant every request: Text {
+      required.has(request) == any done in items[..at] {
+        meaning.request_in(done) == request and not meaning.is_absence(done)
+      }
+    }
+
+    invariant every request: Text {
+      absent.has(request) == any done in items[..at] {
+        meaning.request_in(done) == request and meaning.is_absence(done)
+      }
+    }
+
     name = unicode.trim(item.trim_prefix(absent_prefix))
+    prove name == meaning.request_in(item)
     if name.is_empty() { fail Mistake { message: "a request is missing" } }
     if not declared.has(name) { fail undeclared_name("request", name, declared) }
     if item.starts_with(absent_prefix) { absent.add(name) } else { required.add(name) }

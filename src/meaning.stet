@@ -61,11 +61,68 @@ pub spec fn is_number_condition(cell: Str, declared: Numbers) -> Bool {
   cell == "*" or every item in pieces(cell, ',') { is_declared_item(item, declared) }
 }
 
-// A check on the definitions above, from the writer's side.
+pub spec fn is_absence(item: Str) -> Bool { item.starts_with("no ") }
+
+// The request that an item such as "quiet room" or "no quiet room" is about.
+pub spec fn request_in(item: Str) -> Str { unicode.trim(item.strip_prefix("no ") else item) }
+
+pub spec fn requests_meet(cell: Str, asked: Set<Text>) -> Bool {
+  cell == "*" or every item in pieces(cell, ',') { asked.has(request_in(item)) != is_absence(item) }
+}
+
+pub spec fn is_requests_condition(cell: Str, declared: Set<Text>) -> Bool {
+  cell == "*" or are_consistent_requests(pieces(cell, ','), declared)
+}
+
+// Each item names a declared request, and no request is both required and absent.
+pub spec fn are_consistent_requests(items: [Str], declared: Set<Text>) -> Bool {
+  every item in items {
+    not request_in(item).is_empty() and declared.has(request_in(item)) and every other in items {
+      if request_in(other) == request_in(item) { is_absence(other) == is_absence(item) }
+    }
+  }
+}
+
+pub spec fn is_name(text: Str) -> Bool {
+  text != "" and text != "*" and not (text.has(',') or text.has(';') or text.has('|'))
+}
+
+pub spec fn are_distinct_names(items: [Str]) -> Bool {
+  every at, item in items {
+    is_name(item) and every before in 0..at { items[before] != item }
+  }
+}
+
+pub spec fn lists_name(list: Str, name: Str) -> Bool { list != "" and pieces(list, ',').has(name) }
+
+pub spec fn is_request_list(list: Str) -> Bool {
+  list == ""
+    or (are_distinct_names(pieces(list, ','))
+      and every item in pieces(list, ',') { not is_absence(item) })
+}
+
+// These check the definitions above from the writer's side.
 pub proof fn written_numbers_mean_what_they_say(low: Int, high: Int, number: Int) {
   require 0 <= low <= high <= Int.max_value()
   claim item_has("{low}", number) == (number == low)
   claim item_has("{low}..{high}", number) == (low <= number <= high)
   claim item_has("{low}..", number) == (low <= number)
   claim item_has("..{high}", number) == (number <= high)
+}
+
+pub proof fn a_set_has_what_its_parts_have(left: Str, right: Str, number: Int) {
+  require left.size + right.size < Size.max_items()
+  claim list_has("{left},{right}", number) == (list_has(left, number) or list_has(right, number))
+
+  parts_join(left, ',', right)
+}
+
+pub proof fn written_requests_mean_what_they_say(name: Str, asked: Set<Text>) {
+  require is_name(name), unicode.trim(name) == name, not name.starts_with("no ")
+  require name.size + 3 <= Size.max_items()
+  claim requests_meet(name, asked) == asked.has(name)
+  claim requests_meet("no {name}", asked) == not asked.has(name)
+
+  parts_one(name, ',')
+  parts_one("no {name}", ',')
 }
