@@ -1,11 +1,17 @@
 // What the text of a table means, as README.md gives it. The readers are proved to agree with this,
 // so it mustn't call them, or share their constants.
 import unicode
+import ./groups { Applicant, Group }
 import ./numbers { Numbers }
 
 // The cells of a row, or the items of a list.
 pub spec fn pieces(text: Str, separator: Ascii) -> [Str] {
-  text.split(separator).map(piece => unicode.trim(piece))
+  text.parts(separator).map(piece => trimmed(piece))
+}
+
+// A proof's text has no limits, so this needs a value even for one that no program could hold.
+pub spec fn trimmed(text: [u8]) -> Str {
+  if text.size <= Size.max_items() and is_utf8(text) { unicode.trim(text) } else { "" }
 }
 
 pub spec fn number_in(text: Str) -> Int? { unicode.trim(text).parse_digits(10) }
@@ -101,6 +107,31 @@ pub spec fn is_request_list(list: Str) -> Bool {
       and every item in pieces(list, ',') { not is_absence(item) })
 }
 
+// Whether the applicant meets every condition that's written on a row's line.
+pub spec fn row_has(line: Str, applicant: Applicant) -> Bool {
+  pieces(line, '|') is [_, years, ages, requests, _]
+    and number_meets(years, applicant.year)
+    and number_meets(ages, applicant.age)
+    and requests_meet(requests, applicant.requests)
+}
+
+pub spec fn has_stray_text(line: Str) -> Bool {
+  line.contains("//") or any char in line.chars { char != '\t' and char.is_unsafe_to_print() }
+}
+
+pub spec fn is_row(line: Str, everyone: Group, outcomes: Set<Text>) -> Bool {
+  not has_stray_text(line)
+    and pieces(line, '|') is [name, years, ages, requests, outcome]
+    and is_name(name)
+    and years != ""
+    and ages != ""
+    and requests != ""
+    and is_number_condition(years, everyone.years)
+    and is_number_condition(ages, everyone.ages)
+    and is_requests_condition(requests, everyone.allowed)
+    and outcomes.has(outcome)
+}
+
 // These check the definitions above from the writer's side.
 pub proof fn written_numbers_mean_what_they_say(low: Int, high: Int, number: Int) {
   require 0 <= low <= high <= Int.max_value()
@@ -125,4 +156,7 @@ pub proof fn written_requests_mean_what_they_say(name: Str, asked: Set<Text>) {
 
   parts_one(name, ',')
   parts_one("no {name}", ',')
+  prove trimmed("no {name}") == "no {name}"
+  prove pieces("no {name}", ',') == ["no {name}"]
+  prove is_absence("no {name}") and request_in("no {name}") == name
 }

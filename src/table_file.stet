@@ -1,7 +1,8 @@
 // Reads a table's file: four declarations, a header, and then a row on each line.
 import unicode
 import ./cells { Mistake }
-import ./groups { Group }
+import ./groups { Applicant, Group }
+import ./meaning
 import ./numbers { Numbers }
 import ./tables { Row, Table }
 
@@ -44,8 +45,12 @@ fn unreadable_at(line: Int, message: Str) -> Unreadable {
 }
 
 fn meaningful_lines(text: Str) -> List<Line> {
+  claim are_in_order(result)
+
   var lines = List<Line>()
   for at, whole in text.lines() {
+    invariant are_in_order(lines) and every line in lines { line.number <= at }
+
     trimmed = unicode.trim(whole)
     if not trimmed.is_empty() and not trimmed.starts_with(comment_mark) {
       lines.push(Line { number: at + 1, text: trimmed })
@@ -57,11 +62,16 @@ fn meaningful_lines(text: Str) -> List<Line> {
 
 // Either of these would otherwise become part of a name.
 fn refuse_stray_text(line: Str) {
+  claim fails == meaning.has_stray_text(line)
+
   if line.contains(comment_mark) {
     fail Mistake { message: "a comment needs a line of its own" }
   }
 
   for char in line.chars {
+    invariant meaning.has_stray_text(line)
+      == any later in _rest.chars { later != '\t' and later.is_unsafe_to_print() }
+
     if char != '\t' and char.is_unsafe_to_print() {
       fail Mistake { message: "there's an invisible character here (U+{Int(char).hex(4)})" }
     }
@@ -104,9 +114,72 @@ fn not_declared(key: Str) -> Mistake {
   Mistake { message: "a line for {key}: has to come before the header" }
 }
 
+// The row has the line's name and outcome, and matches just the valid applicants whom it describes.
+spec fn is_row_on(row: Row, line: Line, everyone: Group) -> Bool {
+  row.line == line.number
+    and meaning.pieces(line.text, '|') is [name, _, _, _, outcome]
+    and row.name == name
+    and row.outcome == outcome
+    and every applicant: Applicant {
+      if everyone.has(applicant) {
+        row.matches(applicant) == meaning.row_has(line.text, applicant)
+      }
+    }
+}
+
+spec fn are_rows_on(rows: [Row], lines: [Line], everyone: Group) -> Bool {
+  rows.size == lines.size and every at, row in rows { is_row_on(row, lines[at], everyone) }
+}
+
+spec fn are_in_order(lines: [Line]) -> Bool {
+  every at, line in lines {
+    every before in 0..at { lines[before].number < line.number }
+  }
+}
+
+// The line isn't a well-formed row, or it repeats an earlier row's name.
+spec fn is_faulty(lines: [Line], at: Int, declared: Declared) -> Bool {
+  0 <= at < lines.size
+    and (not meaning.is_row(lines[at].text, declared.everyone, declared.outcomes)
+      or any before in 0..at { lines[before].first_cell() == lines[at].first_cell() })
+}
+
+spec fn is_reported(line: Line, mistakes: [LineMistake]) -> Bool {
+  any mistake in mistakes { mistake.line == line.number }
+}
+
 fn read_rows(lines: [Line], declared: Declared) -> List<Row> {
+  proved require are_in_order(lines)
+  claim if succeeds { are_rows_on(result, lines, declared.everyone) }
+
+  // Every faulty row is reported, and no other.
+  claim fails == any at in 0..lines.size { is_faulty(lines, at, declared) }
+  claim if fails refusal {
+    every at, line in lines {
+      is_reported(line, refusal.mistakes) == is_faulty(lines, at, declared)
+    }
+  }
+
   var rows = List<Row>(), mistakes = List<LineMistake>(), line_of_name = Map<Text, Int>()
-  for line in lines {
+  for at, line in lines {
+    invariant if mistakes.is_empty() { are_rows_on(rows, lines[..at], declared.everyone) }
+    invariant every name, number in line_of_name {
+      any done in 0..at {
+        lines[done].first_cell() == name and lines[done].number == number
+      }
+    }
+
+    invariant every done in 0..at { line_of_name.has(lines[done].first_cell()) }
+    invariant every mistake in mistakes {
+      any done in 0..at {
+        lines[done].number == mistake.line and is_faulty(lines, done, declared)
+      }
+    }
+
+    invariant every done in 0..at {
+      if is_faulty(lines, done, declared) { is_reported(lines[done], mistakes) }
+    }
+
     // A faulty row still takes its name, or mending it would uncover another mistake.
     first_use = line_of_name.get_or_insert(line.first_cell(), line.number)
     row = read_row(line, declared) catch e {
@@ -126,9 +199,16 @@ fn read_rows(lines: [Line], declared: Declared) -> List<Row> {
   rows
 }
 
-fn Line.first_cell(self) -> Str { unicode.trim(@text.cut('|').0) }
+fn Line.first_cell(self) -> Str {
+  claim result == meaning.pieces(@text, '|')[0]
+
+  unicode.trim(@text.cut('|').0)
+}
 
 fn read_row(line: Line, declared: Declared) -> Row {
+  claim succeeds == meaning.is_row(line.text, declared.everyone, declared.outcomes)
+  claim if succeeds { is_row_on(result, line, declared.everyone) }
+
   refuse_stray_text(line.text)
   parts = cells.split_trimmed(line.text, '|')
   [name_cell, year_cell, age_cell, requests_cell, outcome] = parts
