@@ -132,6 +132,28 @@ pub spec fn is_row(line: Str, everyone: Group, outcomes: Set<Text>) -> Bool {
     and outcomes.has(outcome)
 }
 
+pub spec fn is_ignored(line: Str) -> Bool { is_blank(line) or unicode.trim(line).starts_with("//") }
+
+pub spec fn is_header(line: Str) -> Bool {
+  pieces(line, '|').join(" | ") == "row | year | age | requests | outcome"
+}
+
+// What follows the colon, if the line declares this key.
+pub spec fn declared_list(line: Str, key: Str) -> Str? {
+  (before, after) = line.cut(':')
+  if trimmed(before) == key and after is some(list) { trimmed(list) } else { none }
+}
+
+pub spec fn declares_numbers(line: Str, key: Str, numbers: Numbers) -> Bool {
+  declared_list(line, key) is some(list)
+    and every number: Int { numbers.has(number) == list_has(list, number) }
+}
+
+pub spec fn declares_names(line: Str, key: Str, names: Set<Text>) -> Bool {
+  declared_list(line, key) is some(list)
+    and every name: Text { names.has(name) == lists_name(list, name) }
+}
+
 // These check the definitions above from the writer's side.
 pub proof fn written_numbers_mean_what_they_say(low: Int, high: Int, number: Int) {
   require 0 <= low <= high <= Int.max_value()

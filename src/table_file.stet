@@ -23,12 +23,44 @@ data Draft {
   outcomes: Set<Text>? = none,
 }
 
+spec fn declare_everyone(lines: [Line], everyone: Group) -> Bool {
+  everyone.required.is_empty()
+    and (any line in lines { meaning.declares_numbers(line.text, "year", everyone.years) })
+    and (any line in lines { meaning.declares_numbers(line.text, "age", everyone.ages) })
+    and (any line in lines {
+      meaning.declares_names(line.text, "requests", everyone.allowed)
+    })
+}
+
+// The lines above the header declare who's valid, and each line below it is a row.
+spec fn is_table_on(table: Table, lines: [Line]) -> Bool {
+  any at, line in lines {
+    meaning.is_header(line.text)
+      and declare_everyone(lines[..at], table.everyone)
+      and are_rows_on(table.rows, lines[at + 1..], table.everyone)
+  }
+}
+
 // Every faulty row is reported. A mistake above the rows is reported alone, since the rows can't be
 // judged without their declarations.
 pub fn read(text: Str) -> Table {
+  claim if succeeds { is_table_on(result, meaningful_lines(text)) }
+
   lines = meaningful_lines(text)
   var draft = Draft {}
   for at, line in lines {
+    invariant if draft.years is some(years) {
+      any done in lines[..at] { meaning.declares_numbers(done.text, "year", years) }
+    }
+
+    invariant if draft.ages is some(ages) {
+      any done in lines[..at] { meaning.declares_numbers(done.text, "age", ages) }
+    }
+
+    invariant if draft.requests is some(names) {
+      any done in lines[..at] { meaning.declares_names(done.text, "requests", names) }
+    }
+
     if cells.split_trimmed(line.text, '|').join(" | ") == header {
       declared = draft.finish() catch e { fail unreadable_at(line.number, e.message) }
       return Table { everyone: declared.everyone, rows: read_rows(lines[at + 1..], declared) }
@@ -44,8 +76,19 @@ fn unreadable_at(line: Int, message: Str) -> Unreadable {
   Unreadable { mistakes: [LineMistake { line, message }] }
 }
 
+spec fn is_line_of(line: Line, all_lines: [Str]) -> Bool {
+  all_lines.get(line.number - 1) is some(whole)
+    and line.text == unicode.trim(whole)
+    and not meaning.is_ignored(whole)
+}
+
 fn meaningful_lines(text: Str) -> List<Line> {
+  // These are the file's lines, apart from blank ones and comments.
   claim are_in_order(result)
+  claim every line in result { is_line_of(line, text.lines()) }
+  claim every at, whole in text.lines() {
+    meaning.is_ignored(whole) or any line in result { line.number == at + 1 }
+  }
 
   var lines = List<Line>()
   for at, whole in text.lines() {
@@ -79,6 +122,13 @@ fn refuse_stray_text(line: Str) {
 }
 
 fn Draft.declare(edit self, line: Str) {
+  claim identical(@years, old @years)
+    or (@years is some(years) and meaning.declares_numbers(line, "year", years))
+  claim identical(@ages, old @ages)
+    or (@ages is some(ages) and meaning.declares_numbers(line, "age", ages))
+  claim identical(@requests, old @requests)
+    or (@requests is some(names) and meaning.declares_names(line, "requests", names))
+
   refuse_stray_text(line)
   (before, after) = line.cut(':')
   (key, values) = (unicode.trim(before), after.map(rest => unicode.trim(rest)))
