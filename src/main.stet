@@ -35,10 +35,29 @@ fn refuse(file: cli.File, mistakes: [LineMistake]) -> Status {
 fn print(text: Str) { io.with_stdout(add => add(text)) }
 
 fn classify_file(checked: Checked, file: cli.File) -> Status {
+  // All of the listing is printed, and the status is done just when everyone in it is valid.
+  claim if succeeds {
+    any io.read_text(path, _) returned text {
+      path == file.path()
+        and if applicant_file.read(text) returns entries {
+          io.printed()
+              == report.passed(checked) + report.classified(checked, entries).lines.join("")
+            and result
+              == if every entry in entries { report.is_valid_entry(entry, checked.table) } {
+                Status.done
+              } else {
+                Status.some_unclassified
+              }
+        } else {
+          result == :unusable and io.printed() == ""
+        }
+    }
+  }
+
   text = io.read_text(file.path())
   entries = applicant_file.read(text) catch e { return refuse(file, [e]) }
   listing = report.classified(checked, entries)
-  print(report.passed(checked) + listing.text)
+  print(report.passed(checked) + listing.lines.join(""))
   if listing.unclassified == 0 { :done } else { :some_unclassified }
 }
 

@@ -84,24 +84,79 @@ fn shown_request(name: Text) -> Text {
   if name == no_requests { "\"{name}\"" } else { name }
 }
 
-pub data Listing { text: Text, unclassified: Int }
+// `lines` has a line for each applicant, and then one that counts them.
+pub data Listing { lines: List<Text>, unclassified: Int }
+
+pub spec fn is_valid_entry(entry: Entry, table: Table) -> Bool {
+  entry.details is :readable(applicant) and table.is_valid(applicant)
+}
 
 // Everyone in the file gets a line, so that nobody is overlooked for being invalid.
 pub fn classified(checked: Checked, entries: [Entry]) -> Listing {
-  var text = "", unclassified = 0
-  for entry in entries {
-    answer = describe_decision(decide(checked, entry)) catch e {
-      unclassified += 1
-      "NOT CLASSIFIED: {e.message}"
+  claim result.lines.size == entries.size + 1
+  claim every at, entry in entries {
+    result.lines[at] == line_for(entry, answer_for(checked, entry).text)
+  }
+
+  claim result.unclassified == entries.count(entry => not is_valid_entry(entry, checked.table))
+  claim result.lines[entries.size]
+    == "Classified "
+      + decimal_with_commas(entries.size - result.unclassified)
+      + " of {entries.size.with_noun("applicant", "applicants")}.\n"
+
+  var lines = List<Text>(), unclassified = 0
+  for at, entry in entries {
+    invariant lines.size == at
+      and unclassified == entries[..at].count(done => not is_valid_entry(done, checked.table))
+    invariant every done in 0..at {
+      lines[done] == line_for(entries[done], answer_for(checked, entries[done]).text)
     }
 
-    name = if entry.name.is_empty() { "Someone" } else { entry.name }
-    text.add(printf.replace_control_chars("{name} (line {entry.line}): {answer}") + "\n")
+    answer = answer_for(checked, entry)
+    if not answer.is_classified { unclassified += 1 }
+    lines.push(line_for(entry, answer.text))
   }
 
   total = entries.size.with_noun("applicant", "applicants")
-  text.add("Classified {(entries.size - unclassified).with_commas()} of {total}.\n")
-  Listing { text, unclassified }
+  lines.push("Classified {(entries.size - unclassified).with_commas()} of {total}.\n")
+  Listing { lines, unclassified }
+}
+
+fn line_for(entry: Entry, answer: Str) -> Text {
+  spec who = if entry.name == "" { "Someone" } else { entry.name }
+  claim result == printf.replace_control_chars("{who} (line {entry.line}): {answer}") + "\n"
+
+  // No name can break its line, and so pass for another applicant's.
+  claim result.bytes.find('\n') == result.size - 1
+
+  name = if entry.name.is_empty() { "Someone" } else { entry.name }
+  printf.replace_control_chars("{name} (line {entry.line}): {answer}") + "\n"
+}
+
+data Answer { text: Text, is_classified: Bool }
+
+// The text gives the outcome of each row that the applicant matches, and names just those rows.
+spec fn cites_rows(text: Str, table: Table, applicant: Applicant) -> Bool {
+  rows = table.rows.filter(row => row.matches(applicant))
+  noun = if rows.size == 1 { "row" } else { "rows" }
+  rows.size > 0 and every row in rows {
+    text == "{row.outcome}, by {noun} " + rows.map(each => each.name).join(", ")
+  }
+}
+
+fn answer_for(checked: Checked, entry: Entry) -> Answer {
+  claim result.is_classified == is_valid_entry(entry, checked.table)
+  claim if result.is_classified {
+    entry.details is :readable(applicant) and cites_rows(result.text, checked.table, applicant)
+  } else {
+    result.text.starts_with("NOT CLASSIFIED: ")
+  }
+
+  decision = decide(checked, entry) catch e {
+    return Answer { text: "NOT CLASSIFIED: {e.message}", is_classified: false }
+  }
+
+  Answer { text: describe_decision(decision), is_classified: true }
 }
 
 fn decide(checked: Checked, entry: Entry) -> Decision {
