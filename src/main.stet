@@ -22,9 +22,21 @@ table Status        | exit_code: u8 {
   some_unclassified | 3
 }
 
-fn complain(message: Str) { Log.line("eligibility: {system.unquoted_line(message)}") }
+fn complain(message: Str) {
+  claim Log.line.calls.size == 1
+
+  Log.line("eligibility: {system.unquoted_line(message)}")
+}
 
 fn refuse(file: cli.File, mistakes: [LineMistake]) -> Status {
+  // Each mistake is reported, and nothing else.
+  claim complain.calls.size == mistakes.size
+  claim every mistake in mistakes {
+    any complain(message) returned _ {
+      message == "{file.path()}, line {mistake.line}: {mistake.message}"
+    }
+  }
+
   for mistake in mistakes {
     complain("{file.path()}, line {mistake.line}: {mistake.message}")
   }
@@ -62,6 +74,38 @@ fn classify_file(checked: Checked, file: cli.File) -> Status {
 }
 
 fn run(options: Options) -> Status {
+  // Applicants are only read and classified by the table in the file, and only if it's sound.
+  claim before classify_file(checked, _) {
+    any table_file.read(_) returned table {
+      identical(checked.table, table) and decisions.is_sound(table)
+    }
+  }
+
+  claim before table_file.read(text) {
+    any io.read_text(path, _) returned contents {
+      path == options.table.path() and text == contents
+    }
+  }
+
+  // The run stops just when the table has a gap or a conflict, and then prints only its findings.
+  claim if succeeds {
+    every table_file.read(_) returned table {
+      (result is :table_failed) == not decisions.is_sound(table)
+        and if decisions.check(table) is :failed(findings) {
+          io.printed() == report.failed(table, findings)
+        }
+    }
+  }
+
+  claim if succeeds {
+    every classify_file(_, _) returned status { result == status }
+  }
+
+  // None of a table's mistakes is held back.
+  claim after table_file.read(_) failed refusal {
+    any refuse(_, mistakes) returned _ { mistakes == refusal.mistakes }
+  }
+
   text = io.read_text(options.table.path())
   table = table_file.read(text) catch e { return refuse(options.table, e.mistakes) }
   match decisions.check(table) {
