@@ -6,6 +6,10 @@ import ./tables { Table }
 
 pub data Gap { applicants: Group, example: Applicant }
 
+pub spec fn Gap.is_real(self, table: Table) -> Bool {
+  @applicants.has(@example) and table.leaves_out(@example)
+}
+
 pub fn find(table: Table) -> List<Gap> {
   // An applicant who's left out is in exactly one gap, and anyone else is in none.
   claim every applicant: Applicant {
@@ -14,9 +18,7 @@ pub fn find(table: Table) -> List<Gap> {
   }
 
   // There are no false alarms.
-  claim every gap in result {
-    gap.applicants.has(gap.example) and table.leaves_out(gap.example)
-  }
+  claim every gap in result { gap.is_real(table) }
 
   var rows = List<read Group>()
   for row in table.rows { rows.push(row.conditions) }

@@ -2,6 +2,7 @@
 import printf
 import ./applicant_file { Entry }
 import ./cells { Mistake }
+import ./clauses { Clause }
 import ./conflicts { Conflict }
 import ./decisions { Checked, Decision, Findings }
 import ./gaps { Gap }
@@ -15,6 +16,9 @@ pub fn passed(checked: Checked) -> Text {
 }
 
 pub fn failed(table: Table, findings: Findings) -> Text {
+  proved require every gap in findings.gaps { gap.is_real(table) }
+  proved require every conflict in findings.conflicts { conflict.is_real(table) }
+
   var text = ""
   for at, gap in findings.gaps { text.add("Gap {at + 1}: {describe_gap(table, gap)}\n") }
   for at, conflict in findings.conflicts {
@@ -28,6 +32,8 @@ pub fn failed(table: Table, findings: Findings) -> Text {
 }
 
 fn describe_gap(table: Table, gap: Gap) -> Text {
+  proved require gap.is_real(table)
+
   """
     no row covers these applicants
       Who:      {describe_group(gap.applicants, table.everyone)}
@@ -38,6 +44,8 @@ fn describe_gap(table: Table, gap: Gap) -> Text {
 }
 
 fn describe_conflict(table: Table, conflict: Conflict) -> Text {
+  proved require conflict.is_real(table)
+
   (first, second) = (table.rows[conflict.first], table.rows[conflict.second])
   """
     {describe_row(first)}, but {describe_row(second)}
@@ -50,34 +58,35 @@ fn describe_conflict(table: Table, conflict: Conflict) -> Text {
 fn describe_row(row: Row) -> Text { "row {row.name} (line {row.line}) gives {row.outcome}" }
 
 fn describe_group(group: Group, everyone: Group) -> Text {
-  var parts: List<Text> = [
-    if group.years == everyone.years { "any year" } else { "year {group.years}" },
-    if group.ages == everyone.ages { "any age" } else { "age {group.ages}" },
-  ]
-  absent = everyone.allowed.difference(group.allowed)
-  if not group.required.is_empty() { parts.push("asks for {listed(group.required, everyone)}") }
-  if not absent.is_empty() {
-    parts.push("doesn't ask for {listed(absent, everyone, " or ")}")
-  }
+  proved require everyone.allowed.has_all(group.required)
+  claim result == clauses.of(group, everyone).map(clause => describe_clause(clause)).join("; ")
 
-  if group.required.is_empty() and absent.is_empty() { parts.push("any requests") }
-  parts.join("; ")
+  clauses.of(group, everyone).map(clause => describe_clause(clause)).join("; ")
+}
+
+fn describe_clause(clause: Clause) -> Text {
+  match clause {
+    :any_year => "any year"
+    :year_in(years) => "year {years}"
+    :any_age => "any age"
+    :age_in(ages) => "age {ages}"
+    :any_requests => "any requests"
+    :asks_for_all(names) => "asks for {listed(names, ", ")}"
+    :asks_for_none(names) => "doesn't ask for {listed(names, " or ")}"
+  }
 }
 
 fn describe_applicant(applicant: Applicant, everyone: Group) -> Text {
   requests = if applicant.requests.is_empty() {
     no_requests
   } else {
-    listed(applicant.requests, everyone)
+    listed(clauses.in_declared_order(applicant.requests, everyone), ", ")
   }
 
   "year {applicant.year}; age {applicant.age}; asks for {requests}"
 }
 
-// Lists requests in the order that the table declares them.
-fn listed(requests: Set<Text>, everyone: Group, separator: Str = ", ") -> Text {
-  everyone.allowed.keys().filter(name => requests.has(name)).map(shown_request).join(separator)
-}
+fn listed(names: [Text], separator: Str) -> Text { names.map(shown_request).join(separator) }
 
 // Without the quotes, someone who makes this request would seem to make none.
 fn shown_request(name: Text) -> Text {
