@@ -74,6 +74,9 @@ spec fn are_entries_for(entries: [Entry], rows: [[[u8]]], columns: Columns) -> B
 pub fn read(text: Str) -> List<Entry> {
   spec rows = filled_rows(csv.reader(text, ',').remaining())
 
+  claim terminates
+  claim never panics
+
   // Each row after the header gives one entry, with that row's own values.
   claim if succeeds {
     rows.size > 0 and any columns: Columns {
@@ -96,6 +99,7 @@ pub fn read(text: Str) -> List<Entry> {
     invariant entries.size < rows.size
       and filled_rows(reader.remaining()) == rows[entries.size + 1..]
     invariant are_entries_for(entries, rows[1..entries.size + 1], columns)
+    decreases rows.size - entries.size
 
     details = Details.readable(read_applicant(reader.row, columns)) catch e {
       Details.unreadable(e)

@@ -47,6 +47,8 @@ fn refuse(file: cli.File, mistakes: [LineMistake]) -> Status {
 fn print(text: Str) { io.with_stdout(add => add(text)) }
 
 fn classify_file(checked: Checked, file: cli.File) -> Status {
+  proved require checked.table.everyone.required.is_empty()
+
   // All of the listing is printed, and the status is done just when everyone in it is valid.
   claim if succeeds {
     any io.read_text(path, _) returned text {
@@ -74,6 +76,8 @@ fn classify_file(checked: Checked, file: cli.File) -> Status {
 }
 
 fn run(options: Options) -> Status {
+  claim never panics except ["deep recursion"]
+
   // Applicants are only read and classified by the table in the file, and only if it's sound.
   claim before classify_file(checked, _) {
     any table_file.read(_) returned table {

@@ -18,6 +18,8 @@ pub fn passed(checked: Checked) -> Text {
 pub fn failed(table: Table, findings: Findings) -> Text {
   proved require every gap in findings.gaps { gap.is_real(table) }
   proved require every conflict in findings.conflicts { conflict.is_real(table) }
+  claim terminates
+  claim never panics
 
   var text = ""
   for at, gap in findings.gaps { text.add("Gap {at + 1}: {describe_gap(table, gap)}\n") }
@@ -102,6 +104,9 @@ pub spec fn is_valid_entry(entry: Entry, table: Table) -> Bool {
 
 // Everyone in the file gets a line, so that nobody is overlooked for being invalid.
 pub fn classified(checked: Checked, entries: [Entry]) -> Listing {
+  proved require checked.table.everyone.required.is_empty()
+  claim terminates
+  claim never panics
   claim result.lines.size == entries.size + 1
   claim every at, entry in entries {
     result.lines[at] == line_for(entry, answer_for(checked, entry).text)

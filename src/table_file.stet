@@ -44,6 +44,8 @@ spec fn is_table_on(table: Table, lines: [Line]) -> Bool {
 // Every faulty row is reported. A mistake above the rows is reported alone, since the rows can't be
 // judged without their declarations.
 pub fn read(text: Str) -> Table {
+  claim terminates
+  claim never panics
   claim if succeeds { is_table_on(result, meaningful_lines(text)) }
 
   lines = meaningful_lines(text)
