@@ -48,7 +48,7 @@ pub fn Checked.classify(self, applicant: Applicant) -> Decision? {
   claim never panics
   claim (result is not none) == @table.is_valid(applicant)
   claim if result is some(decision) {
-    identical(decision.rows, @table.rows.filter(row => row.matches(applicant)))
+    decision.rows == @table.rows.filter(row => row.matches(applicant))
       and decision.rows.size > 0
       and every row in decision.rows { row.outcome == decision.outcome }
   }
