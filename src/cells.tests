@@ -54,6 +54,9 @@ test "a request is required, absent or left open" {
   expect request_mistake(each("Lift", "no Lift"))
     == "the request \"Lift\" isn't declared (the table has lift, noise)"
   expect request_mistake("lift,") == "a request is missing"
+  expect read_requests("lift", Set()) fails Mistake {
+    message: "the request \"lift\" isn't declared (the table has none)",
+  }
 }
 
 test "conditions read back as they were written" (conditions: Conditions) {

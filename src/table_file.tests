@@ -61,6 +61,16 @@ test "every faulty row is reported" {
   ]
 }
 
+test "a mistake above the rows is reported alone" {
+  text = preamble.replace("17..20", "17..") + "a | 3 | * | * | hall\n"
+  expect mistakes(text) == ["2: a declared range needs both its ends, unlike 17.."]
+}
+
+test "a declaration can't end in a comment" {
+  expect mistakes(preamble.replace("flat", "flat // for now"))
+    == ["4: a comment needs a line of its own"]
+}
+
 test "a repeated name is reported even if its first row is faulty" {
   expect mistakes(preamble + "a | 3 | * | * | hall\na | * | * | * | hall\n") == [
     "6: year 3 isn't declared (the table has 1..2, 4)",

@@ -34,5 +34,13 @@ expect_text out 'Classified 5 of 6 applicants.'
 expect_exit 2 "$PROGRAM" missing
 expect_text err 'no such file or folder'
 
+# Output that's lost mustn't look like a finished run.
+if [ -w /dev/full ]; then
+  for table in housing.table draft.table; do
+    expect_exit 2 sh -c '"$0" "$1" applicants.csv > /dev/full' "$PROGRAM" "$table"
+    expect_text err 'the disk is full'
+  done
+fi
+
 expect_exit 0 "$PROGRAM" --help
 expect_text out usage
