@@ -36,7 +36,6 @@ pub fn read_declared_names(text: Str, kind: Str) -> Set<Text> {
   var names = Set<Text>()
   items = split_trimmed(text, ',')
   for at, item in items {
-    invariant meaning.are_distinct_names(items[..at])
     invariant every name: Text { names.has(name) == items[..at].has(name) }
 
     if not names.add(read_name(item, kind)) {

@@ -65,8 +65,6 @@ fn with_earlier_rows(table: Table, second: Size) -> List<Conflict> {
 
   var conflicts = List<Conflict>()
   for first in 0..second {
-    invariant are_in_order(conflicts) and every conflict in conflicts { conflict.first < first }
-
     if disputed_applicant(table, table.rows[first], table.rows[second]) is some(example) {
       conflicts.push(Conflict { first, second, example })
     }

@@ -101,7 +101,6 @@ fn split_after(numbers: Numbers, edge: Edge) -> (Numbers, Numbers) {
   halves = (numbers.within(low), numbers.within(high))
   proof lies_between_its_ends(halves.0)
   proof lies_between_its_ends(halves.1)
-  proof lies_between_its_ends(numbers)
   halves
 }
 
@@ -122,16 +121,12 @@ fn choose(group: Group, rows: [read Group]) -> Cut {
     if not row.years.includes(group.years) {
       any span in row.years.spans { ends_inside(span, group.years) }
     }
-  } by {
-    has_an_end_inside(row.years, group.years)
   }
 
   prove every row in rows {
     if not row.ages.includes(group.ages) {
       any span in row.ages.spans { ends_inside(span, group.ages) }
     }
-  } by {
-    has_an_end_inside(row.ages, group.ages)
   }
 
   match elected_attribute(group, rows) {

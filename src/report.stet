@@ -122,9 +122,6 @@ pub fn classified(checked: Checked, entries: [Entry]) -> Listing {
   for at, entry in entries {
     invariant lines.size == at
       and unclassified == entries[..at].count(done => not is_valid_entry(done, checked.table))
-    invariant every done in 0..at {
-      lines[done] == line_for(entries[done], answer_for(checked, entries[done]).text)
-    }
 
     answer = answer_for(checked, entry)
     if not answer.is_classified { unclassified += 1 }

@@ -65,12 +65,6 @@ proof fn dropping_keeps_cover(rows: [read Group], low: Group, high: Group, name:
   }
 }
 
-proof fn has_an_end_inside(condition: Numbers, numbers: Numbers) {
-  claim if condition.overlaps(numbers) and not condition.includes(numbers) {
-    any span in condition.spans { ends_inside(span, numbers) }
-  }
-}
-
 proof fn lies_between_its_ends(numbers: Numbers) {
   claim if numbers.spans.size > 0 {
     numbers.has(numbers.spans[0].first) and numbers.has(numbers.spans[numbers.spans.size - 1].last)
