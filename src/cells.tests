@@ -15,6 +15,12 @@ test "a condition is a number, a range, a set of those or any value" {
   expect years("*") == "1..2, 4"
 }
 
+test "an open end reaches the end of the widest declaration" {
+  declared = read_declared_numbers("0..9223372036854775807")
+  expect "{read_numbers("21..", "age", declared)}" == "21..9223372036854775807"
+  expect "{read_numbers("..17", "age", declared)}" == "0..17"
+}
+
 test "a condition names only declared numbers" {
   expect years(each("3", "1..3", "3..", "..3", "1, 3"))
     == "year 3 isn't declared (the table has 1..2, 4)"
