@@ -18,6 +18,11 @@
    match them and no others.
 6. Reordering the rows changes neither whether the table passes nor anyone's outcome.
 7. An applicant with a value that the table doesn't declare is reported, and never given an outcome.
+8. Each applicant in the file gets one line, with their own decision. The count and the exit code
+   agree with those lines.
+9. A `Who:` line describes just the applicants who have that problem.
+10. A table means what README.md says it does, and none of its rows is dropped or misread.
+11. No file makes the check crash or go on forever, given enough memory.
 
 ## Other rules that a user would notice
 - Both files are UTF-8. A byte-order mark and CR LF line endings are accepted.

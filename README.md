@@ -89,21 +89,51 @@ ignored. Separate requests with `;`, and leave the cell blank for none.
 
 ## What's proved and what's tested
 
-These are **proved** for every table and applicant, once they've been read from their files:
+Each part says what's **proved**, for all inputs, and then what's **only tested**. Most tests compare
+the program with a model that tries every applicant in a small world.
+
+**Reading a table.** src/meaning.stet defines what its text means, apart from the code that reads it.
+- A table that's read has the years, ages and requests that its file declares, and one row for each
+  line below the header that isn't blank or a comment.
+- Each row has the name and outcome on its line, and matches just the valid applicants who meet its
+  conditions, with numbers, ranges, open ends, sets, `*` and `no` meaning what they do above.
+- Given the declarations, the rows that are refused are exactly those that are malformed or repeat a
+  name. Each mistake that the reader returns is reported.
+
+Only tested: that good declarations are accepted and repeated ones refused, that rows are held to the
+declared outcomes, that the reader returns all the faulty rows that it finds, and the messages.
+
+**Checking it.**
 - Each valid applicant whom no row covers is in exactly one gap, and nobody else is in any.
-- Each pair of rows that gives some valid applicant different outcomes is found.
+- Each pair of rows that gives some valid applicant different outcomes is found, once.
 - Each example is a valid applicant who really has that problem.
-- A table passes exactly when it has no gap and no conflict, and only such a table can classify.
-- It gives each valid applicant one outcome, citing exactly the rows that they match, all of which
-  have that outcome. It gives an invalid applicant none.
-- Reordering the rows changes neither whether a table passes nor anyone's outcome.
+- A table passes exactly when it has no gap and no conflict. Otherwise the run prints only its
+  report, and classifies nobody.
+- The clauses chosen for a group's `Who:` line fit just the valid applicants in that group.
 
-The proofs take the meaning of "matches" from `Group.has` in src/groups.stet, and they cover the runs
-that finish.
+Only tested: turning the findings into text, which includes printing each one, wording its clauses
+and its example, and the row to paste in. Also that examples are the simplest, that gaps are in
+order, and that no neighboring gaps are left unjoined.
 
-These are **only tested**, mostly against a model that tries every applicant in a small world:
-`Group.has` itself, reading the two files, the printed text and exit codes, that no neighboring gaps
-are left unjoined, that a pair is reported only once, and that the check finishes without a crash.
+**Classifying.**
+- In a file that's read, each row after the header that isn't blank is one applicant, with the name,
+  year, age and requests in that row. If those can't be read, the applicant is invalid.
+- Each applicant gets one printed line, in the file's order, with their name and their own decision.
+- A valid applicant's line gives one outcome and cites exactly the rows that they match, all of which
+  have that outcome. An invalid applicant's says `NOT CLASSIFIED`.
+- The last line counts the valid applicants, and the run ends as a success just when that's everyone.
+- Reordering a table's rows changes neither whether it passes nor anyone's outcome.
+
+Only tested: which headers and quoting are accepted, applicants' line numbers, the reason after
+`NOT CLASSIFIED`, the exit code that each ending is given, and output that can't be written.
+
+**Finishing.** Reading a file's text, checking, classifying and writing the reports are proved to
+end, and nothing after the command line is read can panic. That leaves out running out of memory, or
+of stack in the search for gaps, and it doesn't limit the time.
+
+The proofs take "valid" to mean `Group.has`, in src/groups.stet, applied to the declarations, and
+that definition is tested. They rely on Stet's libraries for what a line, a space and a CSV row are.
+No rule depends on a check at run time.
 
 The check doesn't try applicants one by one, so wide ranges cost nothing. A table of 8,000 rows takes
 about two seconds. But a table that leaves many independent requests uncovered can have millions of

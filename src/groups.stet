@@ -9,6 +9,7 @@ pub data Applicant { year: Int, age: Int, requests: Set<Text> }
 pub data Group { years: Numbers, ages: Numbers, required: Set<Text>, allowed: Set<Text> }
 
 // This defines what it means for a row to match, and the other claims are stated in its terms.
+// The claims in table_file.stet tie it to the text of a row.
 pub fn Group.has(self, applicant: Applicant) -> Bool {
   @years.has(applicant.year)
     and @ages.has(applicant.age)
