@@ -101,6 +101,12 @@ fn run(options: Options) -> Status {
     }
   }
 
+  // Otherwise it goes on to the applicants, and ends as their listing does.
+  claim if succeeds and result is not :table_failed and options.applicants is some(wanted) {
+    table_file.read failed _
+      or any classify_file(_, file) returned _ { file.path() == wanted.path() }
+  }
+
   claim if succeeds {
     every classify_file(_, _) returned status { result == status }
   }
