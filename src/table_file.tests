@@ -71,6 +71,11 @@ test "a declaration can't end in a comment" {
     == ["4: a comment needs a line of its own"]
 }
 
+test "a row isn't lost in the comment above it" {
+  rows = "all | * | * | * | hall\n// Minors\u{2028}minors | * | 17 | * | flat\n"
+  expect mistakes(preamble + rows) == ["7: there's an invisible character here (U+2028)"]
+}
+
 test "a repeated name is reported even if its first row is faulty" {
   expect mistakes(preamble + "a | 3 | * | * | hall\na | * | * | * | hall\n") == [
     "6: year 3 isn't declared (the table has 1..2, 4)",
