@@ -132,7 +132,17 @@ pub spec fn is_row(line: Str, everyone: Group, outcomes: Set<Text>) -> Bool {
     and outcomes.has(outcome)
 }
 
-pub spec fn is_ignored(line: Str) -> Bool { is_blank(line) or unicode.trim(line).starts_with("//") }
+// The characters at which Unicode has an editor start a new line.
+pub spec fn is_line_break(char: Char) -> Bool {
+  char is '\n' | '\u{b}' | '\u{c}' | '\r' | '\u{85}' | '\u{2028}' | '\u{2029}'
+}
+
+// A comment is one line as its writer sees it, so nothing below it can be lost.
+pub spec fn is_comment(text: Str) -> Bool {
+  text.starts_with("//") and every char in text.chars { not is_line_break(char) }
+}
+
+pub spec fn is_ignored(line: Str) -> Bool { is_blank(line) or is_comment(unicode.trim(line)) }
 
 pub spec fn is_header(line: Str) -> Bool {
   pieces(line, '|').join(" | ") == "row | year | age | requests | outcome"

@@ -76,6 +76,20 @@ test "a row isn't lost in the comment above it" {
   expect mistakes(preamble + rows) == ["7: there's an invisible character here (U+2028)"]
 }
 
+test "whatever ends one of its lines, a table is refused or keeps all its rows" {
+  ending = each("\r", "\r\r\n", "\n\r", "\u{b}", "\u{c}", "\u{85}", "\u{2028}", "\u{2029}")
+  whole = "// Halls\n{preamble}// A\na | * | * | * | hall\n\n// B\n// C\nb | 1 | * | * | flat\n"
+  lines = whole.lines()
+  odd_one = each(0..lines.size)
+  var text = ""
+  for at, line in lines {
+    text.add("{line}{if at == odd_one { ending } else { "\n" }}")
+  }
+
+  table = read(text) catch _ { return }
+  expect table.rows.map(row => row.name) == ["a", "b"]
+}
+
 test "a repeated name is reported even if its first row is faulty" {
   expect mistakes(preamble + "a | 3 | * | * | hall\na | * | * | * | hall\n") == [
     "6: year 3 isn't declared (the table has 1..2, 4)",
