@@ -35,7 +35,8 @@
 - Names are compared exactly, including their case. A name in a table can have spaces, but can't be
   `*` or contain `,` `;` `|` `//` or a control character other than a tab. A request's name can't
   start with `no `.
-- A comment needs a line of its own.
+- A comment needs a line of its own. One with another kind of line break inside it, such as a lone CR
+  or U+2028, is refused.
 - Every faulty row is reported at once, with its first mistake. A row that repeats an earlier row's
   name is faulty, even if that row is too. A mistake above the rows is reported alone.
 - An example has the lowest year and age, and the fewest requests, that show the problem.

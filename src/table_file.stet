@@ -97,7 +97,7 @@ fn meaningful_lines(text: Str) -> List<Line> {
     invariant are_in_order(lines) and every line in lines { line.number <= at }
 
     trimmed = unicode.trim(whole)
-    if not trimmed.is_empty() and not trimmed.starts_with(comment_mark) {
+    if not trimmed.is_empty() and not is_comment(trimmed) {
       lines.push(Line { number: at + 1, text: trimmed })
     }
   }
@@ -105,21 +105,28 @@ fn meaningful_lines(text: Str) -> List<Line> {
   lines
 }
 
-// Either of these would otherwise become part of a name.
+// What follows an unusual line break may look like a row, so such a line is refused, not skipped.
+fn is_comment(line: Str) -> Bool {
+  line.starts_with(comment_mark)
+    and not line.chars.any(char => char is '\n'..='\r' | '\u{85}' | '\u{2028}' | '\u{2029}')
+}
+
+// An invisible character or a comment would otherwise become part of a name.
 fn refuse_stray_text(line: Str) {
   claim fails == meaning.has_stray_text(line)
 
-  if line.contains(comment_mark) {
-    fail Mistake { message: "a comment needs a line of its own" }
-  }
-
   for char in line.chars {
     invariant meaning.has_stray_text(line)
-      == any later in _rest.chars { later != '\t' and later.is_unsafe_to_print() }
+      == (line.contains(comment_mark)
+        or any later in _rest.chars { later != '\t' and later.is_unsafe_to_print() })
 
     if char != '\t' and char.is_unsafe_to_print() {
       fail Mistake { message: "there's an invisible character here (U+{Int(char).hex(4)})" }
     }
+  }
+
+  if line.contains(comment_mark) {
+    fail Mistake { message: "a comment needs a line of its own" }
   }
 }
 

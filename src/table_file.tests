@@ -71,6 +71,10 @@ test "a declaration can't end in a comment" {
     == ["4: a comment needs a line of its own"]
 }
 
+test "a comment may have tabs and direction marks" {
+  expect mistakes("//\tHalls\u{200f} and flats\n{preamble}").is_empty()
+}
+
 test "a row isn't lost in the comment above it" {
   rows = "all | * | * | * | hall\n// Minors\u{2028}minors | * | 17 | * | flat\n"
   expect mistakes(preamble + rows) == ["7: there's an invisible character here (U+2028)"]
