@@ -153,3 +153,9 @@ test "a request that's called nothing isn't mistaken for no requests" {
     "  As a row: NAME | * | * | nothing | OUTCOME",
   ]
 }
+
+test "a request with or in its name isn't mistaken for two requests" {
+  declarations = preamble.replace("step-free access, quiet room", "lift, ramp, lift or ramp")
+  expect report_lines(table_file.read(declarations + "a | * | * | lift or ramp | hall"))[1]
+    == "  Who:      any year; any age; doesn't ask for \"lift or ramp\""
+}
