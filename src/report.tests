@@ -1,4 +1,5 @@
 // These read the report as an officer would, and judge what it says by the model.
+import unicode
 import ./small_world {
   Conditions, Rule, Wish, all_applicants, conflicting_pairs, preamble, table_of, table_text,
 }
@@ -43,17 +44,46 @@ test "each printed example really has its problem" (rules: List<Rule>) {
   expect seen == pairs.size
 }
 
+// Reads a list of requests. A name in quotes is taken whole, with any quote inside it doubled.
+// Otherwise "or" and "nothing" mean what they do in English.
+fn names_in(list: Str, separator: Str) -> List<Text> {
+  var names = List<Text>(), rest = list
+  loop {
+    if rest.strip_prefix("\"") is some(quoted) {
+      var name = ""
+      rest = quoted
+      loop {
+        (part, some(after)) = rest.cut('"') else panic("a quote is closed")
+        name.add(part)
+        rest = after
+        rest = rest.strip_prefix("\"") else break
+        name.push('"')
+      }
+
+      names.push(name)
+    } else {
+      name = rest.cut_text(separator).0
+      expect name != "nothing" and not unicode.words(name).list().has("or")
+      names.push(name)
+      rest = rest[name.size..]
+    }
+
+    if rest.is_empty() { return names }
+    rest = rest.strip_prefix(separator) else panic("a separator follows a name")
+  }
+}
+
 // Whether a part of a Who line, such as "age 17..18, 20", is true of the applicant.
 fn part_is_true_of(part: Str, applicant: Applicant) -> Bool {
   if part is "any year" | "any age" | "any requests" { return true }
   if part.strip_prefix("year ") is some(ranges) { return ranges_have(ranges, applicant.year) }
   if part.strip_prefix("age ") is some(ranges) { return ranges_have(ranges, applicant.age) }
   if part.strip_prefix("asks for ") is some(names) {
-    return names.split_text(", ").all(name => applicant.requests.has(name))
+    return names_in(names, ", ").all(name => applicant.requests.has(name))
   }
 
   names = part.strip_prefix("doesn't ask for ") else panic("a Who line has no other parts")
-  not names.split_text(" or ").any(name => applicant.requests.has(name))
+  not names_in(names, " or ").any(name => applicant.requests.has(name))
 }
 
 fn ranges_have(ranges: Str, number: Int) -> Bool {
@@ -158,4 +188,32 @@ test "a request with or in its name isn't mistaken for two requests" {
   declarations = preamble.replace("step-free access, quiet room", "lift, ramp, lift or ramp")
   expect report_lines(table_file.read(declarations + "a | * | * | lift or ramp | hall"))[1]
     == "  Who:      any year; any age; doesn't ask for \"lift or ramp\""
+}
+
+// Names made of these look like the report's own wording.
+table Scrap   | text: Str {
+  plain_word  | "lift"
+  or_word     | "or"
+  spaced_or   | " or "
+  no_requests | "nothing"
+  quote       | "\""
+  space       | " "
+  hard_space  | "\u{a0}"
+}
+
+test "requests read back from the report, whatever they're called" (drawn: List<List<Scrap>>) {
+  var names = List<Text>()
+  for scraps in drawn {
+    name: Text = unicode.trim(scraps.map(scrap => scrap.text).join(""))
+    if not name.is_empty() { names.push_unique(name) }
+  }
+
+  if names.is_empty() { return }
+  everyone = Group { ..small_world.everyone(), allowed: Set.of(names) }
+  asking = describe_group(Group { ..everyone, required: everyone.allowed }, everyone)
+  expect names_in(asking.trim_prefix("any year; any age; asks for "), ", ") == names
+  not_asking = describe_group(Group { ..everyone, allowed: Set() }, everyone)
+  expect names_in(not_asking.trim_prefix("any year; any age; doesn't ask for "), " or ") == names
+  example = describe_applicant(Applicant { year: 1, age: 17, requests: everyone.allowed }, everyone)
+  expect names_in(example.trim_prefix("year 1; age 17; asks for "), ", ") == names
 }
