@@ -40,7 +40,8 @@
 - Every faulty row is reported at once, with its first mistake. A row that repeats an earlier row's
   name is faulty, even if that row is too. A mistake above the rows is reported alone.
 - An example has the lowest year and age, and the fewest requests, that show the problem.
-- "Asks for nothing" means no requests. A request that's really called `nothing` is shown in quotes.
+- "Asks for nothing" means no requests. In a `Who:` line or an example, a request is shown in quotes
+  if it's called `nothing`, has the word `or` or starts with a quote. Its own quotes are then doubled.
 - Gaps are listed by year and then age, and don't depend on the order of the rows. They aren't always
   the fewest possible. Conflicts are listed by their later row, and matching rows in table order.
 - The file of applicants isn't opened unless the table passes.

@@ -1,5 +1,6 @@
 // Words the results for a housing officer.
 import printf
+import unicode
 import ./applicant_file { Entry }
 import ./cells { Mistake }
 import ./clauses { Clause }
@@ -90,9 +91,11 @@ fn describe_applicant(applicant: Applicant, everyone: Group) -> Text {
 
 fn listed(names: [Text], separator: Str) -> Text { names.map(shown_request).join(separator) }
 
-// Without the quotes, someone who makes this request would seem to make none.
+// Quotes a name that could pass for no requests, for two of them, or for a name that's been quoted.
 fn shown_request(name: Text) -> Text {
-  if name == no_requests { "\"{name}\"" } else { name }
+  is_plain =
+    name != no_requests and not unicode.words(name).has("or") and not name.starts_with("\"")
+  if is_plain { name } else { "\"" + name.replace("\"", "\"\"") + "\"" }
 }
 
 // `lines` has a line for each applicant, and then one that counts them.
