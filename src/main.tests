@@ -261,3 +261,11 @@ test "applicants who share a name are told apart by their lines" with scenarios 
     expect run_command("housing.table sams.csv") == CommandResult { stdout: expected }
   })
 }
+
+test "an outcome with a tab in its name is printed as it's written" with scenarios {
+  with_tool(() => {
+    write_file("tab.table", housing.replace("Quiet house", "Quiet\thouse"))
+    expect run_command("tab.table applicants.csv").stdout.lines()[5]
+      == "Eli Cohen (line 6): Quiet\thouse, by row quiet"
+  })
+}
