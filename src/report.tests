@@ -1,5 +1,6 @@
 // These read the report as an officer would, and judge what it says by the model.
 import unicode
+import ./applicant_file
 import ./small_world {
   Conditions, Rule, Wish, all_applicants, conflicting_pairs, preamble, table_of, table_text,
 }
@@ -216,4 +217,30 @@ test "requests read back from the report, whatever they're called" (drawn: List<
   expect names_in(not_asking.trim_prefix("any year; any age; doesn't ask for "), " or ") == names
   example = describe_applicant(Applicant { year: 1, age: 17, requests: everyone.allowed }, everyone)
   expect names_in(example.trim_prefix("year 1; age 17; asks for "), ", ") == names
+}
+
+test "any name that a table accepts is printed as it's written" {
+  entries = applicant_file.read("name,year,age,requests\nAnn,1,17,\n")
+  var accepted = 0
+  for code in 0..0x3001 {
+    name = "a{Char(u32(code))}b"
+    text = preamble.replace("flat", name) + "{name} | * | * | * | {name}"
+    table = table_file.read(text) catch _ { continue }
+    :passed(checked) = decisions.check(table) else panic("one row covers everyone")
+    expect classified(checked, entries).lines[0] == "Ann (line 2): {name}, by row {name}\n"
+    accepted += 1
+  }
+
+  expect accepted > 12_000
+}
+
+test "an applicant's name can't put a control character in the listing" {
+  :passed(checked) = decisions.check(table_file.read(preamble + "a | * | * | * | hall"))
+    else panic("one row covers everyone")
+  for code in 0..0x3001 {
+    name = "a{Char(u32(code))}b"
+    entry = Entry { line: 2, name, details: :unreadable(Mistake { message: name }) }
+    shown = classified(checked, [entry]).lines[0].trim_suffix("\n")
+    expect shown.chars.all(char => char == '\t' or not char.is_unsafe_to_print())
+  }
 }
