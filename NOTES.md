@@ -48,5 +48,6 @@
 - Its column titles may be in any case, and its blank rows are skipped. Commas separate requests too,
   inside a quoted cell.
 - Two applicants may share a name, and are told apart by their lines. A blank name is invalid.
+- A control character or a direction mark in an applicant's cells is printed as `�`. Tabs are kept.
 - An applicant's row with the wrong number of cells spoils only that applicant. A faulty header or
   broken quoting refuses the whole file.

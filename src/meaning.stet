@@ -115,8 +115,10 @@ pub spec fn row_has(line: Str, applicant: Applicant) -> Bool {
     and requests_meet(requests, applicant.requests)
 }
 
+pub spec fn is_stray(char: Char) -> Bool { char != '\t' and char.is_unsafe_to_print() }
+
 pub spec fn has_stray_text(line: Str) -> Bool {
-  line.contains("//") or any char in line.chars { char != '\t' and char.is_unsafe_to_print() }
+  line.contains("//") or any char in line.chars { is_stray(char) }
 }
 
 pub spec fn is_row(line: Str, everyone: Group, outcomes: Set<Text>) -> Bool {

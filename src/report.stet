@@ -1,5 +1,4 @@
 // Words the results for a housing officer.
-import printf
 import unicode
 import ./applicant_file { Entry }
 import ./cells { Mistake }
@@ -8,6 +7,7 @@ import ./conflicts { Conflict }
 import ./decisions { Checked, Decision, Findings }
 import ./gaps { Gap }
 import ./groups { Applicant, Group }
+import ./meaning
 import ./tables { Row, Table }
 
 const no_requests = "nothing"
@@ -138,13 +138,33 @@ pub fn classified(checked: Checked, entries: [Entry]) -> Listing {
 
 fn line_for(entry: Entry, answer: Str) -> Text {
   spec who = if entry.name == "" { "Someone" } else { entry.name }
-  claim result == printf.replace_control_chars("{who} (line {entry.line}): {answer}") + "\n"
+  claim result == printable("{who} (line {entry.line}): {answer}") + "\n"
 
   // No name can break its line, and so pass for another applicant's.
   claim result.bytes.find('\n') == result.size - 1
 
   name = if entry.name.is_empty() { "Someone" } else { entry.name }
-  printf.replace_control_chars("{name} (line {entry.line}): {answer}") + "\n"
+  printable("{name} (line {entry.line}): {answer}") + "\n"
+}
+
+spec fn without_strays(chars: [Char]) -> [Char] {
+  chars.map(char => if meaning.is_stray(char) { '\u{fffd}' } else { char })
+}
+
+// Replaces control characters with U+FFFD, apart from tabs, which a table's names may have.
+fn printable(text: Str) -> Text {
+  claim result.chars.remaining() == without_strays(text.chars.remaining())
+  claim not result.has('\n')
+
+  var shown = ""
+  for char in text.chars {
+    invariant shown.chars.remaining() + without_strays(_rest.chars.remaining())
+      == without_strays(text.chars.remaining())
+
+    shown.push_char(if char == '\t' or not char.is_unsafe_to_print() { char } else { '\u{fffd}' })
+  }
+
+  shown
 }
 
 data Answer { text: Text, is_classified: Bool }
