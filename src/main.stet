@@ -91,6 +91,12 @@ fn run(options: Options) -> Status {
     }
   }
 
+  // The table is always read, and one that's malformed is never said to pass.
+  claim if succeeds {
+    table_file.read returned _
+      or (table_file.read failed _ and result == :unusable and io.printed() == "")
+  }
+
   // The run stops just when the table has a gap or a conflict, and then prints only its findings.
   claim if succeeds {
     every table_file.read(_) returned table {
@@ -101,7 +107,16 @@ fn run(options: Options) -> Status {
     }
   }
 
-  // Otherwise it goes on to the applicants, and ends as their listing does.
+  // Otherwise, with no applicants, it only says that the table passes.
+  claim if succeeds and options.applicants is none {
+    every table_file.read(_) returned table {
+      if decisions.check(table) is :passed(checked) {
+        result == :done and io.printed() == report.passed(checked)
+      }
+    }
+  }
+
+  // With applicants, it goes on to them, and ends as their listing does.
   claim if succeeds and result is not :table_failed and options.applicants is some(wanted) {
     table_file.read failed _
       or any classify_file(_, file) returned _ { file.path() == wanted.path() }
@@ -110,6 +125,9 @@ fn run(options: Options) -> Status {
   claim if succeeds {
     every classify_file(_, _) returned status { result == status }
   }
+
+  // So no listing is repeated, or printed along with another report.
+  claim print.calls.size <= 1
 
   // None of a table's mistakes is held back.
   claim after table_file.read(_) failed refusal {
