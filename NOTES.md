@@ -7,6 +7,15 @@
 - **Are study years always numbers?** Here they are, as ages are. A foundation year can be year 0.
 - **Can any requests be made together?** Here an applicant may ask for any mix of the declared
   requests, or for none, so a table has to cover every mix.
+- **Should a cell in the applicants' file be allowed to span lines?** Here it may, as CSV allows, so
+  notes can have paragraphs. But in a file that's typed by hand, a cell that starts with a stray `"`
+  runs on to one that ends with another, as two ditto marks would. The applicants on the lines that it
+  takes in get no line and no warning, and only the count shows it. Refusing such cells would prevent
+  that, and would also refuse a spreadsheet's export that has such notes.
+- **Should the check give up on a table that takes too long?** The spec asks for every gap, so here it
+  never does. With dozens of requests that can take hours, or all of the memory, and README.md has
+  examples. The alternative is to stop at a limit, say that the check is unfinished, and classify
+  nobody.
 
 ## Rules that must always hold
 1. If my table leaves out any valid applicant, I'm told of a gap that includes them.

@@ -46,6 +46,7 @@ in year, only in age or only in one request are reported as one.
 | 1 | The table has gaps or conflicts. |
 | 2 | The command line is wrong, a file is missing or malformed, or the output can't be written. |
 | 3 | The table passes, but some applicants were invalid. Each is listed as `NOT CLASSIFIED`, with the reason. |
+| 141 | The output went to a pipe that was closed early, as by `head`. |
 
 ## Writing a table
 
@@ -95,10 +96,11 @@ the program with a model that tries every applicant in a small world.
 **Reading a table.** src/meaning.stet defines what its text means, apart from the code that reads it.
 - A table that's read has the years, ages and requests that its file declares, and one row for each
   line below the header that isn't blank or a comment.
+- A comment that's skipped has no line break of any kind inside it, so it can't hide a row.
 - Each row has the name and outcome on its line, and matches just the valid applicants who meet its
   conditions, with numbers, ranges, open ends, sets, `*` and `no` meaning what they do above.
 - Given the declarations, the rows that are refused are exactly those that are malformed or repeat a
-  name. Each mistake that the reader returns is reported.
+  name. Each mistake that the reader returns is reported, and then nothing else is printed.
 
 Only tested: that good declarations are accepted and repeated ones refused, that rows are held to the
 declared outcomes, that the reader returns all the faulty rows that it finds, and the messages.
@@ -119,6 +121,7 @@ order, and that no neighboring gaps are left unjoined.
 - In a file that's read, each row after the header that isn't blank is one applicant, with the name,
   year, age and requests in that row. If those can't be read, the applicant is invalid.
 - Each applicant gets one printed line, in the file's order, with their name and their own decision.
+  Control characters other than tabs, and direction marks, are replaced, and nothing else is.
 - A valid applicant's line gives one outcome and cites exactly the rows that they match, all of which
   have that outcome. An invalid applicant's says `NOT CLASSIFIED`.
 - The last line counts the valid applicants, and the run ends as a success just when that's everyone.
@@ -128,13 +131,17 @@ Only tested: which headers and quoting are accepted, applicants' line numbers, t
 `NOT CLASSIFIED`, the exit code that each ending is given, and output that can't be written.
 
 **Finishing.** Reading a file's text, checking, classifying and writing the reports are proved to
-end, and nothing after the command line is read can panic. That leaves out running out of memory, or
-of stack in the search for gaps, and it doesn't limit the time.
+end, and not to panic. That leaves out running out of memory, or of stack in the search for gaps,
+and it doesn't limit the time.
 
 The proofs take "valid" to mean `Group.has`, in src/groups.stet, applied to the declarations, and
 that definition is tested. They rely on Stet's libraries for what a line, a space and a CSV row are.
 No rule depends on a check at run time.
 
 The check doesn't try applicants one by one, so wide ranges cost nothing. A table of 8,000 rows takes
-about two seconds. But a table that leaves many independent requests uncovered can have millions of
-separate gaps, and listing them takes time and memory to match.
+about two seconds. But with dozens of requests, even a short table can be slow, whether it fails or
+passes:
+- Rows on separate pairs of requests double the gaps with each row. 18 of them leave 262,144 gaps,
+  which take half a minute and 1.4 GB to list.
+- Redundant rows such as `a, no b` and `no a, b` can double the search for each pair of requests. A
+  table of 52 rows and 38 requests that's built that way takes 25 seconds to pass.
