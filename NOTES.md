@@ -10,7 +10,7 @@
 - **Should a cell in the applicants' file be allowed to span lines?** Here it may, as CSV allows, so
   notes can have paragraphs. But in a file that's typed by hand, a cell that starts with a stray `"`
   runs on to one that ends with another, as two ditto marks would. The applicants on the lines that it
-  takes in get no line and no warning, and only the count shows it. Refusing such cells would prevent
+  takes in get no line and no warning, and aren't counted either. Refusing such cells would prevent
   that, and would also refuse a spreadsheet's export that has such notes.
 - **Should the check give up on a table that takes too long?** The spec asks for every gap, so here it
   never does. With dozens of requests that can take hours, or all of the memory, and README.md has
