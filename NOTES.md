@@ -1,21 +1,11 @@
 # Notes
 
 ## Open questions about the spec
-- **Does one invalid applicant stop the others from being classified?** The spec only says that a
-  finding in the table stops the run. Here the valid applicants are still classified, each invalid
-  one is reported, and the exit code says that some were left out.
-- **Are study years always numbers?** Here they are, as ages are. A foundation year can be year 0.
-- **Can any requests be made together?** Here an applicant may ask for any mix of the declared
-  requests, or for none, so a table has to cover every mix.
 - **Should a cell in the applicants' file be allowed to span lines?** Here it may, as CSV allows, so
   notes can have paragraphs. But in a file that's typed by hand, a cell that starts with a stray `"`
   runs on to one that ends with another, as two ditto marks would. The applicants on the lines that it
   takes in get no line and no warning, and aren't counted either. Refusing such cells would prevent
   that, and would also refuse a spreadsheet's export that has such notes.
-- **Should the check give up on a table that takes too long?** The spec asks for every gap, so here it
-  never does. With dozens of requests that can take hours, or all of the memory, and README.md has
-  examples. The alternative is to stop at a limit, say that the check is unfinished, and classify
-  nobody.
 
 ## Rules that must always hold
 1. If my table leaves out any valid applicant, I'm told of a gap that includes them.
@@ -34,6 +24,10 @@
 11. No file makes the check crash or go on forever, given enough memory.
 
 ## Other rules that a user would notice
+- Decided by the owner: an invalid applicant doesn't stop the others from being classified.
+- Decided by the owner: study years are numbers. A foundation year can be year 0.
+- Decided by the owner: any mix of the declared requests is valid, so a table has to cover every mix.
+- Decided by the owner: the check never gives up at a limit. README.md warns that it can be slow.
 - Both files are UTF-8. A byte-order mark and CR LF line endings are accepted.
 - Years and ages are whole numbers from 0 up. A declaration may have holes, as in `1..4, 6`, but
   each of its ranges needs both ends. `requests:` may be left empty.
