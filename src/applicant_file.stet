@@ -69,6 +69,43 @@ spec fn are_entries_for(entries: [Entry], rows: [[[u8]]], columns: Columns) -> B
     and every at, entry in entries { is_entry_for(entry, rows[at], columns) }
 }
 
+spec fn is_whole_number(piece: [u8]) -> Bool {
+  meaning.trimmed(piece) != "" and every byte in meaning.trimmed(piece).bytes { '0' <= byte <= '9' }
+}
+
+spec fn is_like_applicant(line: Str, columns: Columns) -> Bool {
+  pieces = line.parts(',')
+  pieces.size >= columns.count
+    and (is_whole_number(pieces.get(columns.year) else "")
+      or is_whole_number(pieces.get(columns.age) else ""))
+}
+
+// A cell's own quotes are doubled, so a cell is open just when an odd number of quotes came before.
+spec fn starts_in_cell(lines: [Str], at: Int) -> Bool {
+  0 <= at <= lines.size and lines[..at].sum(line => line.count("\"")) % 2 == 1
+}
+
+// The two lines are in one row.
+spec fn are_joined(lines: [Str], upper: Int, lower: Int) -> Bool {
+  0 <= upper < lower < lines.size and every at in upper + 1..lower + 1 { starts_in_cell(lines, at) }
+}
+
+// Only blank rows come before the header, so the file's first letter is in it.
+spec fn is_in_header(lines: [Str], at: Int) -> Bool {
+  lines.find_where(line => line.bytes.any(byte => byte.is_letter())) is some(title)
+    and (at == title or are_joined(lines, at, title) or are_joined(lines, title, at))
+}
+
+// No row has two lines that look like applicants, and a header that spans lines has none.
+spec fn hides_nobody(lines: [Str], columns: Columns) -> Bool {
+  every upper: Int, lower: Int {
+    if are_joined(lines, upper, lower) {
+      Int(is_like_applicant(lines[upper], columns)) + Int(is_like_applicant(lines[lower], columns))
+        <= if is_in_header(lines, upper) { 0 } else { 1 }
+    }
+  }
+}
+
 // A mistake in one applicant's cells spoils only that entry. Broken quoting fails the whole file,
 // since it's then unclear where anyone's row ends.
 pub fn read(text: Str) -> List<Entry> {
@@ -81,6 +118,13 @@ pub fn read(text: Str) -> List<Entry> {
   claim if succeeds {
     rows.size > 0 and any columns: Columns {
       are_columns_of(columns, rows[0]) and are_entries_for(result, rows[1..], columns)
+    }
+  }
+
+  // No applicant's line was taken for a part of someone else's row, or of the header.
+  claim if succeeds {
+    any columns: Columns {
+      are_columns_of(columns, rows[0]) and hides_nobody(text.lines(), columns)
     }
   }
 

@@ -60,3 +60,100 @@ test "a damaged file is read or refused without a panic" (at: u8, byte: u8?) {
     return
   }
 }
+
+table Piece | text: Str              | is_number: Bool {
+  number    | "18"                   | true
+  word      | "Ann"                  | false
+  padded    | " 07\u{a0}"            | true
+  negative  | "-1"                   | false
+  huge      | "99999999999999999999" | true
+  fraction  | "1.5"                  | false
+}
+
+table Layout | titles: Str                    | count: Int | year: Int | age: Int {
+  plain      | "name,year,age,requests"       | 4          | 1         | 2
+  noted      | "name,year,age,notes,requests" | 5          | 1         | 2
+  apart      | "age,name,requests,year"       | 4          | 3         | 0
+  wide       | "name,notes,requests,age,year" | 5          | 4         | 3
+}
+
+type Place = Int where 0 <= it <= 5
+
+// A line leaves off its last `missing` pieces. If its row spans lines, one piece has a quote.
+data TypedLine { pieces: [Piece; 6], missing: Place, quoted: Place }
+data TypedRow { first: TypedLine, more: List<TypedLine>, follows_blank_line: Bool }
+
+// Returns the line's text with these marks around one piece, and whether it looks like an
+// applicant.
+fn typed(line: TypedLine, marks: (Str, Str), layout: Layout) -> (Text, Bool) {
+  size = 6 - line.missing
+  var texts = List<Text>(), has_number = false
+  for at, piece in line.pieces[..size] {
+    is_marked = at == line.quoted % size and marks != ("", "")
+    texts.push(if is_marked { "{marks.0}{piece.text}{marks.1}" } else { piece.text })
+    if (at == layout.year or at == layout.age) and piece.is_number and not is_marked {
+      has_number = true
+    }
+  }
+
+  (texts.join(","), size >= layout.count and has_number)
+}
+
+// The first line of a row opens a cell, the last closes it, and any between have a doubled quote.
+fn marks_on(at: Int, line_count: Int) -> (Str, Str) {
+  if line_count == 1 { return ("", "") }
+  if at == 0 { ("\"", "") } else if at == line_count - 1 { ("", "\"") } else { ("", "\"\"") }
+}
+
+fn joined(first: Int, last: Int) -> LineMistake {
+  message = "a quote joins the lines from here to line {last}, which may hide an applicant"
+  LineMistake { line: first, message }
+}
+
+// The line that each entry is cited by, or why the file is refused.
+type Reading = cited(List<Int>) | refused(LineMistake)
+
+fn reading_of(text: Str) -> Reading {
+  Reading.cited(read(text).map(found => found.line)) catch e { Reading.refused(e) }
+}
+
+test "each row is one applicant, unless two of its lines look like applicants" (
+  layout: Layout,
+  rows: List<TypedRow>,
+  is_crlf: Bool,
+  has_last_ending: Bool,
+) {
+  var lines: List<Text> = [layout.titles], starts = List<Int>(), refusal: LineMistake? = none
+  for row in rows {
+    if row.follows_blank_line { lines.push("") }
+    start = lines.size + 1
+    var applicants = 0
+    for at, line in [row.first] + row.more {
+      (text, is_applicant) = typed(line, marks_on(at, row.more.size + 1), layout)
+      lines.push(text)
+      applicants += Int(is_applicant)
+    }
+
+    starts.push(start)
+    if applicants >= 2 and refusal is none { refusal = joined(start, lines.size) }
+  }
+
+  if has_last_ending { lines.push("") }
+  expect reading_of(lines.join(if is_crlf { "\r\n" } else { "\n" }))
+    == if refusal is some(mistake) { Reading.refused(mistake) } else { Reading.cited(starts) }
+}
+
+test "a title may span lines, unless one of them looks like an applicant" (title: List<TypedLine>) {
+  above = each("", "\u{feff}", "\n , \n", "\"\n\",\n")
+  var text = "{above}name,year,age,\"notes\n", has_applicant = false
+  for line in title {
+    (middle, is_applicant) = typed(line, ("", "\"\""), :noted)
+    text.add("{middle}\n")
+    if is_applicant { has_applicant = true }
+  }
+
+  text.add("\",requests\n")
+  (first, last) = (above.count("\n") + 1, text.count("\n"))
+  expect reading_of(text + "Ann,1,18,,\n")
+    == if has_applicant { Reading.refused(joined(first, last)) } else { Reading.cited([last + 1]) }
+}
