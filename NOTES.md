@@ -1,11 +1,9 @@
 # Notes
 
 ## Open questions about the spec
-- **Should a cell in the applicants' file be allowed to span lines?** Here it may, as CSV allows, so
-  notes can have paragraphs. But in a file that's typed by hand, a cell that starts with a stray `"`
-  runs on to one that ends with another, as two ditto marks would. The applicants on the lines that it
-  takes in get no line and no warning, and aren't counted either. Refusing such cells would prevent
-  that, and would also refuse a spreadsheet's export that has such notes.
+- **Should a header on one line be refused if it looks like an applicant?** It can, if a quoted title
+  has numbers between commas. The owner asked both that no line of the header may look like one, and
+  that a file in which no row spans lines keeps its answer. Here it's read, since nobody can be lost.
 
 ## Rules that must always hold
 1. If my table leaves out any valid applicant, I'm told of a gap that includes them.
@@ -22,6 +20,10 @@
 9. A `Who:` line describes just the applicants who have that problem.
 10. A table means what README.md says it does, and none of its rows is dropped or misread.
 11. No file makes the check crash or go on forever, given enough memory.
+12. If anyone is classified, no two lines that look like applicants were read as one row, and none was
+    read as part of a header that spans lines.
+13. A row that spans lines is one applicant, cited by its first line, unless rule 12 refuses the file.
+    That rule never refuses a file in which no row spans lines.
 
 ## Other rules that a user would notice
 - Decided by the owner: an invalid applicant doesn't stop the others from being classified.
@@ -53,4 +55,6 @@
 - Two applicants may share a name, and are told apart by their lines. A blank name is invalid.
 - A control character or a direction mark in an applicant's cells is printed as `�`. Tabs are kept.
 - An applicant's row with the wrong number of cells spoils only that applicant. A faulty header or
-  broken quoting refuses the whole file.
+  broken quoting refuses the whole file. Only the first reason to refuse a file is reported.
+- For a line to look like an applicant, a whole number is digits alone, however many. So `-1`, `1.5`
+  and `"18"` aren't whole numbers. Only LF or CR LF ends a line, even inside a quoted cell.

@@ -88,6 +88,25 @@ ignored. Separate requests with `;`, and leave the cell blank for none.
     Ana Silva,1,18,
     Chen Wei,3,22,step-free access; quiet room
 
+A quoted cell may span lines, as a note with paragraphs does. But two stray quotes, such as ditto
+marks, also join lines into one row, and would hide the applicants on them. So the whole file is
+refused if two or more lines of one row look like applicants, or if the header spans lines and any of
+them does. That goes for every column, used or ignored, and for a row that would be invalid anyway.
+
+A line *looks like an applicant* if, when it's cut at every comma with quotes taken as ordinary
+characters, both of these are true:
+- It has at least as many pieces as the header has columns.
+- The piece in the year's place, or the one in the age's, is a whole number. Spaces around it don't
+  matter, and the table needn't declare it.
+
+Nobody is classified, the exit code is 2, and the message says where the first such row starts and ends:
+
+    eligibility: a.csv, line 3: a quote joins the lines from here to line 4, which may hide an applicant
+
+The rule can be wrong either way. A real note with a line that looks like an applicant, such as
+`101, 102, 103, 104, 105`, can get the file refused. And a swallowed line that doesn't look like one,
+say because it's a cell short, can still go unnoticed.
+
 ## What's proved and what's tested
 
 Each part says what's **proved**, for all inputs, and then what's **only tested**. Most tests compare
@@ -120,6 +139,8 @@ order, and that no neighboring gaps are left unjoined.
 **Classifying.**
 - In a file that's read, each row after the header that isn't blank is one applicant, with the name,
   year, age and requests in that row. If those can't be read, the applicant is invalid.
+- In a file that's read, no two lines that look like applicants are in one row, and none is in a header
+  that spans lines. A file is refused only for that, for its quoting, or for a missing or faulty header.
 - Each applicant gets one printed line, in the file's order, with their name and their own decision.
   Control characters other than tabs, and direction marks, are replaced, and nothing else is.
 - A valid applicant's line gives one outcome and cites exactly the rows that they match, all of which
@@ -127,8 +148,12 @@ order, and that no neighboring gaps are left unjoined.
 - The last line counts the valid applicants, and the run ends as a success just when that's everyone.
 - Reordering a table's rows changes neither whether it passes nor anyone's outcome.
 
-Only tested: which headers and quoting are accepted, applicants' line numbers, the reason after
-`NOT CLASSIFIED`, the exit code that each ending is given, and output that can't be written.
+The proof about joined lines finds rows by counting quotes, and takes the header to be the row with
+the file's first letter. That the CSV reader finds the same rows is only tested.
+
+Also only tested: which headers and quoting are accepted, applicants' line numbers, the message that
+refuses a file, the reason after `NOT CLASSIFIED`, the exit code that each ending is given, and output
+that can't be written.
 
 **Finishing.** Reading a file's text, checking, classifying and writing the reports are proved to
 end, and not to panic. That leaves out running out of memory, or of stack in the search for gaps,

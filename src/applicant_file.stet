@@ -12,6 +12,9 @@ pub type Details = readable(Applicant) | unreadable(Mistake)
 // The position of each column that's used, and how many columns there are.
 data Columns { name: Int, year: Int, age: Int, requests: Int, count: Int }
 
+// The numbers of the lines on which a row starts and ends.
+data RowLines { first: Int, last: Int }
+
 // The rows of a CSV text, apart from those that have only blank cells.
 spec fn filled_rows(text: [u8]) -> [[[u8]]] {
   csv.table_of(text, ',').filter(row => any cell in row { meaning.trimmed(cell) != "" })
@@ -96,18 +99,33 @@ spec fn is_in_header(lines: [Str], at: Int) -> Bool {
     and (at == title or are_joined(lines, at, title) or are_joined(lines, title, at))
 }
 
-// No row has two lines that look like applicants, and a header that spans lines has none.
-spec fn hides_nobody(lines: [Str], columns: Columns) -> Bool {
-  every upper: Int, lower: Int {
-    if are_joined(lines, upper, lower) {
-      Int(is_like_applicant(lines[upper], columns)) + Int(is_like_applicant(lines[lower], columns))
-        <= if is_in_header(lines, upper) { 0 } else { 1 }
+// The lines are in one row, and both look like applicants. In the header, one is enough.
+spec fn is_hiding(lines: [Str], upper: Int, lower: Int, columns: Columns) -> Bool {
+  are_joined(lines, upper, lower)
+    and if is_in_header(lines, upper) {
+      is_like_applicant(lines[upper], columns) or is_like_applicant(lines[lower], columns)
+    } else {
+      is_like_applicant(lines[upper], columns) and is_like_applicant(lines[lower], columns)
     }
+}
+
+// No row that starts before `end` hides an applicant.
+spec fn hides_nobody(lines: [Str], end: Int, columns: Columns) -> Bool {
+  every upper in 0..end {
+    every lower in 0..lines.size { not is_hiding(lines, upper, lower, columns) }
   }
 }
 
+// These lines, and no others, make one row.
+spec fn is_row_on(lines: [Str], start: Int, end: Int) -> Bool {
+  0 <= start < end <= lines.size
+    and not starts_in_cell(lines, start)
+    and (every at in start + 1..end { starts_in_cell(lines, at) })
+    and (end == lines.size or not starts_in_cell(lines, end))
+}
+
 // A mistake in one applicant's cells spoils only that entry. Broken quoting fails the whole file,
-// since it's then unclear where anyone's row ends.
+// since it's then unclear where anyone's row ends. So does a quote that may hide an applicant.
 pub fn read(text: Str) -> List<Entry> {
   spec rows = filled_rows(csv.reader(text, ',').remaining())
 
@@ -124,7 +142,15 @@ pub fn read(text: Str) -> List<Entry> {
   // No applicant's line was taken for a part of someone else's row, or of the header.
   claim if succeeds {
     any columns: Columns {
-      are_columns_of(columns, rows[0]) and hides_nobody(text.lines(), columns)
+      are_columns_of(columns, rows[0]) and hides_nobody(text.lines(), text.lines().size, columns)
+    }
+  }
+
+  // Apart from that, only broken quoting or a missing or faulty header refuses a file.
+  claim if fails {
+    next_row failed _ or rows.size == 0 or find_columns failed _ or any columns: Columns {
+      are_columns_of(columns, rows[0])
+        and not hides_nobody(text.lines(), text.lines().size, columns)
     }
   }
 
@@ -137,8 +163,11 @@ pub fn read(text: Str) -> List<Entry> {
     fail LineMistake { line: reader.line, message: e.message }
   }
 
+  joined = find_joined_row(text.lines(), columns)
   var entries = List<Entry>()
-  while next_row(edit reader) {
+
+  // Reading stops once it has a joined row, so that the file's first fault is the one reported.
+  while not (joined is some(row) and row.first <= reader.line) and next_row(edit reader) {
     invariant reader.separator_byte() == ',' and not reader.is_exact()
     invariant entries.size < rows.size
       and filled_rows(reader.remaining()) == rows[entries.size + 1..]
@@ -153,7 +182,92 @@ pub fn read(text: Str) -> List<Entry> {
     entries.push(Entry { line: reader.line, name, details })
   }
 
+  if joined is some(row) {
+    fail LineMistake {
+      line: row.first,
+      message: "a quote joins the lines from here to line {row.last}, which may hide an applicant",
+    }
+  }
+
   entries
+}
+
+// Returns the first row that spans lines and may hide an applicant. The CSV reader doesn't keep a
+// row's quotes, which the rule needs, so this goes by the file's own lines.
+fn find_joined_row(lines: [Str], columns: Columns) -> RowLines? {
+  proved require 0 <= columns.year < columns.count and 0 <= columns.age < columns.count
+  claim match result {
+    none => hides_nobody(lines, lines.size, columns)
+    some(row) => is_row_on(lines, row.first - 1, row.last)
+      and hides_nobody(lines, row.first - 1, columns)
+      and not hides_nobody(lines, row.last, columns)
+  }
+
+  title = lines.find_where(line => line.bytes.any(byte => byte.is_letter()))
+  var start = 0
+  while start < lines.size {
+    invariant 0 <= start <= lines.size and (start == lines.size or not starts_in_cell(lines, start))
+    invariant hides_nobody(lines, start, columns)
+
+    end = row_end(lines, start)
+    is_header = title is some(at) and start <= at < end
+    prove every at in start..end { is_in_header(lines, at) == is_header }
+    if may_hide_applicant(lines[start..end], is_header, columns) {
+      return RowLines { first: start + 1, last: end }
+    }
+
+    start = end
+  }
+
+  none
+}
+
+// Returns the position after the last line of the row that begins at `start`.
+fn row_end(lines: [Str], start: Int) -> Int {
+  proved require 0 <= start < lines.size and not starts_in_cell(lines, start)
+  claim is_row_on(lines, start, result)
+
+  var is_in_cell = false
+  for at in start..lines.size {
+    invariant is_in_cell == starts_in_cell(lines, at)
+    invariant every done in start + 1..at + 1 { starts_in_cell(lines, done) }
+
+    if lines[at].count("\"") % 2 == 1 { is_in_cell = not is_in_cell }
+    if not is_in_cell { return at + 1 }
+  }
+
+  lines.size
+}
+
+fn may_hide_applicant(row: [Str], is_header: Bool, columns: Columns) -> Bool {
+  proved require 0 <= columns.year < columns.count and 0 <= columns.age < columns.count
+  claim result == any lower in 0..row.size {
+    any upper in 0..lower {
+      if is_header {
+        is_like_applicant(row[upper], columns) or is_like_applicant(row[lower], columns)
+      } else {
+        is_like_applicant(row[upper], columns) and is_like_applicant(row[lower], columns)
+      }
+    }
+  }
+
+  if row.size < 2 { return false }
+  first = row.find_where(line => looks_like_applicant(line, columns)) else return false
+  is_header or row[first + 1..].any(line => looks_like_applicant(line, columns))
+}
+
+fn looks_like_applicant(line: Str, columns: Columns) -> Bool {
+  proved require 0 <= columns.year < columns.count and 0 <= columns.age < columns.count
+  claim result == is_like_applicant(line, columns)
+
+  pieces = cells.split_trimmed(line, ',')
+  pieces.size >= columns.count
+    and (is_digits(pieces[columns.year]) or is_digits(pieces[columns.age]))
+}
+
+// Unlike `cells.read_number`, this takes a number that's too large to hold.
+fn is_digits(text: Str) -> Bool {
+  not text.is_empty() and text.bytes.all(byte => byte.is_digit())
 }
 
 // Skips rows that have only blank cells, as a spreadsheet often leaves at the end.

@@ -157,3 +157,32 @@ test "a title may span lines, unless one of them looks like an applicant" (title
   expect reading_of(text + "Ann,1,18,,\n")
     == if has_applicant { Reading.refused(joined(first, last)) } else { Reading.cited([last + 1]) }
 }
+
+test "the first fault in the file is the one reported" {
+  dittos = "Ann,1,18,\"\nBo,2,19,\"\n"
+  expect read(header + dittos + dittos) fails LineMistake { line: 2, .. }
+  expect reading_of(header + dittos + "Cy,3,20,\"\n") == :refused(joined(2, 3))
+  expect reading_of("name,year,age,requests,\"\nAnn,1,18,,\"\n\"") == :refused(joined(1, 2))
+  expect read(header + "\"Cy\"x,3,20,\n" + dittos) fails LineMistake { line: 2, .. }
+
+  // These quotes aren't at the start of a cell, so they join nothing.
+  expect read(header + "Ann,1,18,6\"\nBo,2,19,7\"\n") fails LineMistake {
+    line: 2,
+    message: "{csv.ErrorKind.bare_quote.message()}",
+  }
+
+  expect read(header + "Ann,1,18,\"\nBo,2,19,\n") fails LineMistake {
+    line: 2,
+    message: "a quote isn't closed",
+  }
+}
+
+test "a header on one line is read even if it looks like an applicant" {
+  text = "\"Rooms,1,2\",year,age,name,requests\n,1,18,Ann,\n"
+  expect read(text) == [entry(2, "Ann", 1, 18, [])]
+}
+
+test "a blank piece or a quoted number isn't a whole number" {
+  expect reading_of(header + "Ann,1,18,\"\n, ,,\"\n") == :cited([2])
+  expect reading_of(header + "Ann,\"1\",\"18\",\"\nBo,2,19,\"\n") == :cited([2])
+}
