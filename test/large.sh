@@ -44,3 +44,18 @@ code=0
 "$PROGRAM" misspelled.table 2> err || code=$?
 [ "$code" = 2 ]
 [ "$(grep -c "isn't declared" err)" = 2560 ]
+
+# Every applicant has a note with paragraphs.
+awk 'NR == 1 { print $0 ",notes"; next } { print $0 ",\"Late, again.\n\nRang twice.\"" }' \
+  applicants.csv > noted.csv
+"$PROGRAM" whole.table noted.csv > out
+grep -qxF 'P49999 (line 149999): a, by row r1952' out
+grep -qxF 'Classified 50,000 of 50,000 applicants.' out
+
+# The first and the last applicant have a ditto mark, and everyone else is between them.
+sed '2s/q0$/"/; $s/q.$/"/' applicants.csv > dittos.csv
+code=0
+"$PROGRAM" whole.table dittos.csv > out 2> err || code=$?
+[ "$code" = 2 ]
+[ ! -s out ]
+grep -qF 'dittos.csv, line 2: a quote joins the lines from here to line 50001,' err
