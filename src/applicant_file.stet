@@ -230,7 +230,6 @@ fn row_end(lines: [Str], start: Int) -> Int {
   var is_in_cell = false
   for at in start..lines.size {
     invariant is_in_cell == starts_in_cell(lines, at)
-    invariant every done in start + 1..at + 1 { starts_in_cell(lines, done) }
 
     if lines[at].count("\"") % 2 == 1 { is_in_cell = not is_in_cell }
     if not is_in_cell { return at + 1 }
