@@ -1,19 +1,19 @@
 # Notes
 
 ## Open questions about the spec
-- **Should a header on one line be refused if it looks like an applicant?** It can, if a quoted title
-  has numbers between commas. The owner asked both that no line of the header may look like one, and
-  that a file in which no row spans lines keeps its answer. Here it's read, since nobody can be lost.
+None.
 
 ## Rules that must always hold
 1. If my table leaves out any valid applicant, I'm told of a gap that includes them.
-2. If two rows give any valid applicant different outcomes, I'm told of that pair.
+2. If two rows with different outcomes both apply to any valid applicant, I'm told of that pair.
 3. There are no false alarms. Every example is a valid applicant who really has that problem, and
    rows that overlap and agree are fine.
 4. Nobody is classified by a table that has a gap or a conflict.
-5. A table that passes gives every valid applicant exactly one outcome, and cites all the rows that
-   match them and no others.
-6. Reordering the rows changes neither whether the table passes nor anyone's outcome.
+5. A table that's read passes exactly when every valid applicant has a row that applies, and all that
+   apply agree. That's their outcome. Their line cites just those rows, and names every other row that
+   they match as set aside.
+6. Reordering the rows changes neither whether the table passes, nor which rows apply to anyone, nor
+   anyone's outcome.
 7. An applicant with a value that the table doesn't declare is reported, and never given an outcome.
 8. Each applicant in the file gets one line, with their own decision. The count and the exit code
    agree with those lines.
@@ -24,12 +24,14 @@
     read as part of a header that spans lines.
 13. A row that spans lines is one applicant, cited by its first line, unless rule 12 refuses the file.
     That rule never refuses a file in which no row spans lines.
+14. Giving way leaves nobody out: whoever matches a row has a row that applies to them.
 
 ## Other rules that a user would notice
 - Decided by the owner: an invalid applicant doesn't stop the others from being classified.
 - Decided by the owner: study years are numbers. A foundation year can be year 0.
 - Decided by the owner: any mix of the declared requests is valid, so a table has to cover every mix.
 - Decided by the owner: the check never gives up at a limit. README.md warns that it can be slow.
+- Decided by the owner: a header on one line is read, even if it looks like an applicant.
 - Both files are UTF-8. A byte-order mark and CR LF line endings are accepted.
 - Years and ages are whole numbers from 0 up. A declaration may have holes, as in `1..4, 6`, but
   each of its ranges needs both ends. `requests:` may be left empty.
@@ -44,7 +46,10 @@
   or U+2028, is refused.
 - Every faulty row is reported at once, with its first mistake. A row that repeats an earlier row's
   name is faulty, even if that row is too. A mistake above the rows is reported alone.
-- An example has the lowest year and age, and the fewest requests, that show the problem.
+- A `gives way to` cell may name a row twice. It can't have a blank item, or `*` among names.
+- A faulty row can still be named, and is a fallback if its sixth and last cell is `*`. If rows share a
+  name, it means the first of them.
+- An example has the lowest year, then the lowest age, then the fewest requests that show the problem.
 - "Asks for nothing" means no requests. In a `Who:` line or an example, a request is shown in quotes
   if it's called `nothing`, has the word `or` or starts with a quote. Its own quotes are then doubled.
 - Gaps are listed by year and then age, and don't depend on the order of the rows. They aren't always
