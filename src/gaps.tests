@@ -49,8 +49,7 @@ test "one missing age is found in the widest range" {
     outcome: "hall",
   })
 
-  expect find(Table { everyone: aged(0, top), rows }).map(gap => gap.applicants)
-    == [aged(missing, missing)]
+  expect find(Table.of(aged(0, top), rows)).map(gap => gap.applicants) == [aged(missing, missing)]
 }
 
 fn differences(a: Group, b: Group) -> Int {
@@ -69,11 +68,13 @@ test "no two gaps are neighbors" (rules: List<Rule>) {
 
 test "the ages on both sides of a row are one gap" {
   row = Row { name: "r", line: 1, conditions: aged(18, 19), outcome: "hall" }
-  expect find(Table { everyone: everyone(), rows: [row] }).map(gap => gap.applicants)
+  expect find(Table.of(everyone(), [row])).map(gap => gap.applicants)
     == [Group { ..everyone(), ages: numbers_of([17, 20]) }]
 }
 
-test "the search ends without a panic on any table at all" (table: Table) {
+test "the search ends without a panic on any table at all" (valid: Group, rows: List<Row>) {
+  // Giving way makes no difference to gaps, and a loop would keep the rows from making a table.
+  table = Table.of(valid, rows.map(row => Row { ..row, gives_way_to: :named(Set()) }))
   for gap in find(table) { expect table.is_valid(gap.example) }
 }
 

@@ -93,7 +93,7 @@ pub fn table_of(rules: [Rule]) -> Table {
     rows.push(Row { name: "r{at}", line: at + 6, conditions, outcome: rule.outcome.name })
   }
 
-  Table { everyone: everyone(), rows }
+  Table.of(everyone(), rows) catch _ { panic("these rows don't give way") }
 }
 
 // Each pair of positions whose rules give some applicant different outcomes.

@@ -4,7 +4,7 @@ import ./cells { Mistake }
 import ./groups { Applicant, Group }
 import ./meaning
 import ./numbers { Numbers }
-import ./tables { Row, Table }
+import ./tables { Loops, Row, Table }
 
 pub data LineMistake { line: Int, message: Text }
 pub data Unreadable { mistakes: List<LineMistake> }
@@ -65,7 +65,8 @@ pub fn read(text: Str) -> Table {
 
     if cells.split_trimmed(line.text, '|').join(" | ") == header {
       declared = draft.finish() catch e { fail unreadable_at(line.number, e.message) }
-      return Table { everyone: declared.everyone, rows: read_rows(lines[at + 1..], declared) }
+      rows = read_rows(lines[at + 1..], declared)
+      return Table.of(declared.everyone, rows) catch e { fail unreadable_for(e) }
     }
 
     draft.declare(line.text) catch e { fail unreadable_at(line.number, e.message) }
@@ -76,6 +77,18 @@ pub fn read(text: Str) -> Table {
 
 fn unreadable_at(line: Int, message: Str) -> Unreadable {
   Unreadable { mistakes: [LineMistake { line, message }] }
+}
+
+fn unreadable_for(loops: Loops) -> Unreadable {
+  claim result.mistakes.size == loops.rows.size
+  claim every at, row in loops.rows { result.mistakes[at].line == row.line }
+
+  Unreadable {
+    mistakes: loops.rows.map(row => LineMistake {
+      line: row.line,
+      message: "row \"{row.name}\" gives way in a loop that leads back to it",
+    }),
+  }
 }
 
 spec fn is_line_of(line: Line, all_lines: [Str]) -> Bool {

@@ -1,10 +1,50 @@
 // A decision table, as it was written. It may still have gaps and conflicts.
+import bitset { BitSet }
 import ./groups { Applicant, Group }
+import ./precedence
 
-pub data Row { name: Text, line: Int, conditions: Group, outcome: Text }
+// A row that gives way to all but the fallbacks is itself a fallback.
+pub type GivesWayTo = named(Set<Text>) | all_but_fallbacks
+
+pub data Row {
+  name: Text,
+  line: Int,
+  conditions: Group,
+  outcome: Text,
+  gives_way_to: GivesWayTo = :named(Set()),
+}
 
 // `everyone` has each applicant whose values the table declares.
-pub data Table { everyone: Group, rows: List<Row> }
+pub type Table {
+  pub readonly everyone: Group,
+  pub readonly rows: List<Row>,
+  pub readonly stronger: List<BitSet>,
+}
+  claim precedence.are_stronger_rows(@stronger, @rows)
+  claim every row in @rows { not precedence.gives_way(@rows, row, row) }
+
+// The rows that give way to themselves, through other rows.
+pub data Loops { rows: List<Row> }
+
+pub fn Table.of(take everyone: Group, take rows: List<Row>) -> Table {
+  claim if succeeds {
+    identical(result.everyone, old everyone) and identical(result.rows, old rows)
+  }
+
+  claim if fails loops {
+    loops.rows.size > 0
+      and identical(loops.rows, (old rows).filter(row => precedence.gives_way(old rows, row, row)))
+  }
+
+  stronger = precedence.stronger_rows(rows)
+  var on_loops = List<Row>()
+  for at, row in rows {
+    if stronger[at].has(at) { on_loops.push(row) }
+  }
+
+  if not on_loops.is_empty() { fail Loops { rows: on_loops } }
+  Table { everyone, rows, stronger }
+}
 
 pub fn Row.matches(self, applicant: Applicant) -> Bool { @conditions.has(applicant) }
 

@@ -1,0 +1,65 @@
+// Tables in the small world whose rows give way. Its model of giving way is written from the
+// ticket's words, and calls none of the code that it checks.
+import ./small_world { Rule }
+import ./tables { Row }
+
+// `named` has positions in the table, and is empty for a fallback.
+pub data Ranked { rule: Rule, is_fallback: Bool, named: List<Int> }
+
+// Each pick chooses a row to name, and `rank` says which of two rows may name the other.
+pub data Drawn { rule: Rule, fallback_flags: [Bool; 2], rank: u8, picks: [u8?; 3] }
+
+fn Drawn.is_fallback(self) -> Bool { @fallback_flags == [true, true] }
+
+fn ranked(drawn: [Drawn], may_name: fn(Int, Int) -> Bool) -> List<Ranked> {
+  var rules = List<Ranked>()
+  for at, row in drawn {
+    named = row.picks
+      .filter_map(pick => pick.map(number => Int(number) % drawn.size))
+      .filter(
+        other => not row.is_fallback() and not drawn[other].is_fallback() and may_name(at, other)
+      )
+    rules.push(Ranked { rule: row.rule, is_fallback: row.is_fallback(), named })
+  }
+
+  rules
+}
+
+pub fn with_any_loops(drawn: [Drawn]) -> List<Ranked> { ranked(drawn, (at, other) => at != other) }
+
+pub fn without_loops(drawn: [Drawn]) -> List<Ranked> {
+  ranked(drawn, (at, other) => (drawn[other].rank, other) < (drawn[at].rank, at))
+}
+
+// The positions of the rules that the one at `at` gives way to, in table order.
+pub fn stronger_than(rules: [Ranked], at: Int) -> List<Int> {
+  var found = List<Int>(), waiting: List<Int> = [at]
+  while waiting.pop() is some(next) {
+    for other, rule in rules {
+      is_direct = rules[next].named.has(other) or (rules[next].is_fallback and not rule.is_fallback)
+      if is_direct and not found.has(other) {
+        found.push(other)
+        waiting.push(other)
+      }
+    }
+  }
+
+  found.sorted()
+}
+
+pub fn on_loops(rules: [Ranked]) -> List<Int> {
+  List.filled_by(rules.size, at => Int(at)).filter(at => stronger_than(rules, at).has(at))
+}
+
+pub fn rows_of(rules: [Ranked]) -> List<Row> {
+  var rows = copy small_world.table_of(rules.map(each => each.rule)).rows
+  for at, rule in rules {
+    rows[at].gives_way_to = if rule.is_fallback {
+      :all_but_fallbacks
+    } else {
+      :named(Set.of(rule.named.map(other => "r{other}")))
+    }
+  }
+
+  rows
+}
