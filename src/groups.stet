@@ -4,6 +4,11 @@ import ./numbers { Numbers }
 
 pub data Applicant { year: Int, age: Int, requests: Set<Text> }
 
+// This is the order in which examples are preferred.
+pub spec fn Applicant.is_as_simple_as(self, other: Applicant) -> Bool {
+  (@year, @age, @requests.size) <= (other.year, other.age, other.requests.size)
+}
+
 // A member asks for everything in `required`, and for nothing outside `allowed`. So a request that
 // has to be absent is one that's left out of `allowed`.
 pub data Group { years: Numbers, ages: Numbers, required: Set<Text>, allowed: Set<Text> }

@@ -123,6 +123,15 @@ pub fn Numbers.within(self, bounds: Span) -> Numbers {
   Numbers.of(spans)
 }
 
+pub fn Numbers.below(self, limit: Int) -> Numbers {
+  claim every number: Int { result.has(number) == (@has(number) and number < limit) }
+
+  if limit == Int.min_value() { return Numbers.of([]) }
+  @within(Span { first: Int.min_value(), last: limit - 1 })
+}
+
+pub fn Numbers.only(self, number: Int) -> Numbers { @within(Span { first: number, last: number }) }
+
 pub fn Numbers.overlaps(self, other: Numbers) -> Bool {
   claim result or every number: Int { not (@has(number) and other.has(number)) }
 

@@ -61,6 +61,11 @@ pub fn all_applicants() -> List<Applicant> {
   applicants
 }
 
+// An example is the applicant for whom this is lowest.
+pub fn simplicity(applicant: Applicant) -> (Int, Int, Int) {
+  (applicant.year, applicant.age, applicant.requests.size)
+}
+
 pub fn numbers_of(values: [Int]) -> Numbers {
   Numbers.of(values.map(value => Span { first: value, last: value }))
 }

@@ -1,0 +1,103 @@
+// Finds one member of a group who matches none of some rows. Unlike the search for gaps, it stops
+// at the first, since there can be far too many to list.
+import ./cuts
+import ./groups { Applicant, Group }
+
+pub spec fn is_unmatched(applicant: Applicant, group: Group, rows: [read Group]) -> Bool {
+  group.has(applicant) and not rows.any(row => row.has(applicant))
+}
+
+pub fn exists(group: Group, rows: [read Group]) -> Bool {
+  claim result == any applicant: Applicant { is_unmatched(applicant, group, rows) }
+
+  find(group, rows) is not none
+}
+
+// The one with the lowest year, then the lowest age, and then the fewest requests.
+pub fn simplest(group: Group, rows: [read Group]) -> Applicant? {
+  claim match result {
+    some(best) => is_unmatched(best, group, rows) and every other: Applicant {
+      if is_unmatched(other, group, rows) { best.is_as_simple_as(other) }
+    }
+    none => every applicant: Applicant { not is_unmatched(applicant, group, rows) }
+  }
+
+  lowest = try group.example()
+  if not rows.any(row => row.has(lowest)) { return lowest }
+
+  var best = try find(group, rows)
+  while find(Group { ..group, years: group.years.below(best.year) }, rows) is some(better) {
+    best = better
+  }
+
+  same_year = Group { ..group, years: group.years.only(best.year) }
+  while find(Group { ..same_year, ages: group.ages.below(best.age) }, rows) is some(better) {
+    best = better
+  }
+
+  same_age = Group { ..same_year, ages: group.ages.only(best.age) }
+  while find(same_age, rows, max_requests: best.requests.size - 1) is some(better) { best = better }
+
+  best
+}
+
+spec fn is_within(applicant: Applicant, max_requests: Int?) -> Bool {
+  if max_requests is some(limit) { applicant.requests.size <= limit }
+}
+
+fn find(group: Group, rows: [read Group], max_requests: Int? = none) -> Applicant? {
+  claim match result {
+    some(found) => is_unmatched(found, group, rows) and is_within(found, max_requests)
+    none => every applicant: Applicant {
+      not (is_unmatched(applicant, group, rows) and is_within(applicant, max_requests))
+    }
+  }
+
+  decreases cuts.room_to_cut(group)
+
+  lowest = try group.example()
+  nearby = rows.filter(row => row.may_overlap(group))
+  if nearby.any(row => row.includes(group)) { return none }
+  if max_requests is some(limit) and requests_needed(group, nearby) > limit { return none }
+  if not nearby.any(row => row.has(lowest)) { return lowest }
+  halves = cuts.halve(group, nearby)
+  if find(halves.first, nearby, max_requests) is some(found) { return found }
+
+  // With a limit, finding nobody doesn't show that the rows cover the first half.
+  if halves.first_is_harder and max_requests is none { return none }
+  find(halves.second, nearby, max_requests)
+}
+
+// Nobody who's unmatched has fewer requests than this. Rows with no way out in common take a
+// request each, and without counting those, each such row would double the search for the fewest.
+fn requests_needed(group: Group, rows: [read Group]) -> Int {
+  claim result >= group.required.size
+  claim every applicant: Applicant {
+    if is_unmatched(applicant, group, rows) { applicant.requests.size >= result }
+  }
+
+  var counted = copy group.required, needed: Int = group.required.size
+  for requests in rows.filter_map(row => ways_out(group, row)).sorted_by(each => each.size) {
+    if not counted.has_any(requests) {
+      counted.add_all(requests)
+      needed += 1
+    }
+  }
+
+  needed
+}
+
+// The requests of which a member has to make one to avoid the row, or none if there may be another
+// way.
+fn ways_out(group: Group, row: Group) -> Set<Text>? {
+  claim if result is some(requests) {
+    every applicant: Applicant {
+      if group.has(applicant) and not row.has(applicant) { applicant.requests.has_any(requests) }
+    }
+  }
+
+  meets_the_rest = row.years.includes(group.years)
+    and row.ages.includes(group.ages)
+    and group.required.has_all(row.required)
+  if meets_the_rest { group.allowed.difference(row.allowed) } else { none }
+}
