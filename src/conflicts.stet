@@ -1,6 +1,8 @@
-// Finds the pairs of rows that give some applicant different outcomes.
+// Finds the pairs of rows that both apply to some applicant, and give them different outcomes.
+import bitset { BitSet }
 import ./groups { Applicant, Group }
 import ./tables { Row, Table }
+import ./unmatched
 
 // `first` and `second` are positions in the table's rows.
 pub data Conflict { first: Size, second: Size, example: Applicant }
@@ -8,6 +10,14 @@ pub data Conflict { first: Size, second: Size, example: Applicant }
 pub spec fn Conflict.is_real(self, table: Table) -> Bool {
   @first < @second < table.rows.size
     and table.disagrees(table.rows[@first], table.rows[@second], @example)
+}
+
+pub spec fn Conflict.has_simplest_example(self, table: Table) -> Bool {
+  @first < @second < table.rows.size and every other: Applicant {
+    if table.disagrees(table.rows[@first], table.rows[@second], other) {
+      @example.is_as_simple_as(other)
+    }
+  }
 }
 
 pub spec fn rows_agree(table: Table, first: Int, second: Int) -> Bool {
@@ -33,6 +43,7 @@ pub spec fn are_in_order(conflicts: [Conflict]) -> Bool {
 pub fn find(table: Table) -> List<Conflict> {
   // There are no false alarms.
   claim every conflict in result { conflict.is_real(table) }
+  claim every conflict in result { conflict.has_simplest_example(table) }
 
   // No pair is missed.
   claim every second in 0..table.rows.size {
@@ -57,6 +68,7 @@ pub fn find(table: Table) -> List<Conflict> {
 fn with_earlier_rows(table: Table, second: Size) -> List<Conflict> {
   require second < table.rows.size
   claim every conflict in result { conflict.is_real(table) }
+  claim every conflict in result { conflict.has_simplest_example(table) }
   claim every first in 0..second {
     rows_agree(table, first, second) or has_pair(result, first, second)
   }
@@ -65,7 +77,7 @@ fn with_earlier_rows(table: Table, second: Size) -> List<Conflict> {
 
   var conflicts = List<Conflict>()
   for first in 0..second {
-    if disputed_applicant(table, table.rows[first], table.rows[second]) is some(example) {
+    if disputed_applicant(table, first, second) is some(example) {
       conflicts.push(Conflict { first, second, example })
     }
   }
@@ -73,14 +85,58 @@ fn with_earlier_rows(table: Table, second: Size) -> List<Conflict> {
   conflicts
 }
 
-fn disputed_applicant(table: Table, a: Row, b: Row) -> Applicant? {
+fn disputed_applicant(table: Table, first: Size, second: Size) -> Applicant? {
+  require first < second < table.rows.size
   claim match result {
-    some(applicant) => table.disagrees(a, b, applicant)
-    none => every applicant: Applicant { not table.disagrees(a, b, applicant) }
+    some(example) => Conflict { first, second, example }.is_real(table)
+      and Conflict { first, second, example }.has_simplest_example(table)
+    none => rows_agree(table, first, second)
   }
 
+  (a, b) = (table.rows[first], table.rows[second])
   if a.outcome == b.outcome or not a.conditions.may_overlap(b.conditions) { return none }
-  overlap(table, a, b).example()
+
+  // The search would find nobody, but a long chain of rows has too many such pairs to search.
+  if table.stronger[first].has(second) or table.stronger[second].has(first) { return none }
+  stronger = table.conditions_at(stronger_than_either(table, first, second))
+  unmatched.simplest(overlap(table, a, b), stronger)
+}
+
+fn stronger_than_either(table: Table, first: Size, second: Size) -> BitSet {
+  proved require first < second < table.rows.size
+
+  var positions = copy table.stronger[first]
+  positions.add_all(table.stronger[second])
+  positions
+}
+
+// The rows that take some of the applicants who match both of the conflict's rows, in table order.
+pub fn exceptions(table: Table, conflict: Conflict) -> List<read Row> {
+  proved require conflict.is_real(table)
+  spec a = table.rows[conflict.first]
+  spec b = table.rows[conflict.second]
+
+  // So the Who line describes just the applicants who have the conflict.
+  claim every applicant: Applicant {
+    table.disagrees(a, b, applicant)
+      == (overlap(table, a, b).has(applicant) and not result.any(row => row.matches(applicant)))
+  }
+
+  // No row is named needlessly.
+  claim every row in result {
+    (table.gives_way(a, row) or table.gives_way(b, row)) and any applicant: Applicant {
+      overlap(table, a, b).has(applicant) and row.matches(applicant)
+    }
+  }
+
+  both = overlap(table, table.rows[conflict.first], table.rows[conflict.second])
+  var rows = List<read Row>()
+  for at in stronger_than_either(table, conflict.first, conflict.second).list() {
+    row = table.rows[at]
+    if both.intersection(row.conditions).example() is not none { rows.push(row) }
+  }
+
+  rows
 }
 
 // The valid applicants who match both rows.

@@ -1,15 +1,19 @@
 // Checks a table, and classifies applicants by one that has passed.
+import bitset { BitSet }
 import ./conflicts { Conflict }
 import ./gaps { Gap }
 import ./groups { Applicant }
 import ./tables { Row, Table }
 
-// No valid applicant is left without an outcome, or is given two.
+// Every valid applicant has a row that applies, and all that apply agree.
 pub spec fn is_sound(table: Table) -> Bool {
   every applicant: Applicant {
-    not table.leaves_out(applicant) and every a in table.rows {
-      every b in table.rows { not table.disagrees(a, b, applicant) }
-    }
+    (if table.is_valid(applicant) {
+      any row in table.rows { table.applies(row, applicant) }
+    })
+      and every a in table.rows {
+        every b in table.rows { not table.disagrees(a, b, applicant) }
+      }
   }
 }
 
@@ -41,37 +45,52 @@ pub fn check(table: Table) -> Verdict {
   }
 }
 
-pub data Decision { outcome: Str, rows: List<read Row> }
+// `rows` apply to the applicant, and those that are `set_aside` match them but give way.
+pub data Decision { outcome: Str, rows: List<read Row>, set_aside: List<read Row> }
 
 // Returns none for an applicant who has a value that the table doesn't declare.
 pub fn Checked.classify(self, applicant: Applicant) -> Decision? {
   claim never panics
   claim (result is not none) == @table.is_valid(applicant)
   claim if result is some(decision) {
-    decision.rows == @table.rows.filter(row => row.matches(applicant))
+    decision.rows == @table.rows.filter(row => @table.applies(row, applicant))
+      and decision.set_aside
+        == @table.rows.filter(row => row.matches(applicant) and not @table.applies(row, applicant))
       and decision.rows.size > 0
       and every row in decision.rows { row.outcome == decision.outcome }
   }
 
   if not @table.is_valid(applicant) { return none }
-  var rows = List<read Row>()
-  for row in @table.rows {
-    if row.matches(applicant) { rows.push(row) }
+  var matched = BitSet.new()
+  for at, row in @table.rows {
+    if row.matches(applicant) { matched.add(at) }
+  }
+
+  var rows = List<read Row>(), set_aside = List<read Row>()
+  for at, row in @table.rows {
+    if not matched.has(at) { continue }
+    if @table.stronger[at].has_any(matched) { set_aside.push(row) } else { rows.push(row) }
   }
 
   prove rows.size > 0
-  Decision { outcome: rows[0].outcome, rows }
+  Decision { outcome: rows[0].outcome, rows, set_aside }
 }
 
-// This ignores the rows' line numbers, since moving a row in the file changes them.
 pub spec fn is_reordering(a: Table, b: Table) -> Bool {
   identical(a.everyone, b.everyone) and has_rows_of(a, b) and has_rows_of(b, a)
 }
 
 pub spec fn has_rows_of(table: Table, other: Table) -> Bool {
   every row in other.rows {
-    any same in table.rows {
-      identical(same.conditions, row.conditions) and same.outcome == row.outcome
+    any same in table.rows { same.is_same_as(row) }
+  }
+}
+
+pub proof fn order_does_not_change_which_rows_apply(a: Table, b: Table, applicant: Applicant) {
+  require is_reordering(a, b)
+  claim every row in a.rows {
+    every same in b.rows {
+      if same.is_same_as(row) { a.applies(row, applicant) == b.applies(same, applicant) }
     }
   }
 }

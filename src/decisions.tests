@@ -1,3 +1,5 @@
+import random
+import ./ranked_world { Drawn, ranked_table, rows_of, settled, standings, without_loops }
 import ./small_world { Rule, all_applicants, conflicting_pairs, made_sound, table_of }
 
 fn checked(rules: [Rule]) -> Checked {
@@ -31,4 +33,31 @@ test "everyone gets the outcome of their rows, in either order" (draft: List<Rul
 
 test "an invalid applicant gets no outcome" {
   expect checked(made_sound([])).classify(Applicant { year: 3, age: 18, requests: Set() }) is none
+}
+
+test "a table passes just when everyone has rows that apply, and they agree" (drawn: List<Drawn>) {
+  rules = without_loops(drawn)
+  is_decisive = standings(rules)
+    .all(each => Set.of(each.applying.map(at => rules[at].rule.outcome.name)).size == 1)
+  expect (check(ranked_table(rules)) is :passed(_)) == is_decisive
+}
+
+test "the rows that apply decide, and the rest are set aside, in any order" (
+  drawn: List<Drawn>,
+  seed: u64,
+) {
+  rules = settled(drawn)
+  var rows = rows_of(rules), rng = random.new(seed)
+  rng.shuffle(edit rows)
+  :passed(passed) =
+    check(Table.of(small_world.everyone(), rows)) else panic("the table should have passed")
+  in_table_order = rows.map(row => row.line - 6)
+  for standing in standings(rules) {
+    decision = passed.classify(standing.applicant) else panic("the applicant is valid")
+    expect standing.applying.all(at => rules[at].rule.outcome.name == decision.outcome)
+    expect decision.rows.map(row => row.line - 6)
+      == in_table_order.filter(at => standing.applying.has(at))
+    expect decision.set_aside.map(row => row.line - 6)
+      == in_table_order.filter(at => standing.set_aside.has(at))
+  }
 }

@@ -1,7 +1,8 @@
 // Tables in the small world whose rows give way. Its model of giving way is written from the
 // ticket's words, and calls none of the code that it checks.
-import ./small_world { Rule }
-import ./tables { Row }
+import ./groups { Applicant }
+import ./small_world { Conditions, Rule, all_applicants }
+import ./tables { Row, Table }
 
 // `named` has positions in the table, and is empty for a fallback.
 pub data Ranked { rule: Rule, is_fallback: Bool, named: List<Int> }
@@ -62,4 +63,65 @@ pub fn rows_of(rules: [Ranked]) -> List<Row> {
   }
 
   rows
+}
+
+pub fn ranked_table(rules: [Ranked]) -> Table {
+  Table.of(small_world.everyone(), rows_of(rules)) catch _ { panic("these rules have no loop") }
+}
+
+// The positions of the rules that an applicant matches, split by whether they apply.
+pub data Standing { applicant: Applicant, applying: List<Int>, set_aside: List<Int> }
+
+pub fn standings(rules: [Ranked]) -> List<Standing> {
+  stronger = List.filled_by(rules.size, at => stronger_than(rules, at))
+  all_applicants().map(applicant => {
+    matched = List
+      .filled_by(rules.size, at => Int(at))
+      .filter(at => rules[at].rule.conditions.matches(applicant))
+    set_aside = matched.filter(at => stronger[at].any(other => matched.has(other)))
+    Standing { applicant, applying: matched.filter(at => not set_aside.has(at)), set_aside }
+  })
+}
+
+// Two rules with different outcomes, and the applicants to whom both apply.
+pub data Dispute { first: Int, second: Int, applicants: List<Applicant> }
+
+pub fn disputes(rules: [Ranked]) -> List<Dispute> {
+  everyone = standings(rules)
+  var found = List<Dispute>()
+  for second, b in rules {
+    for first, a in rules[..second] {
+      applicants = everyone
+        .filter(each => each.applying.has(first) and each.applying.has(second))
+        .map(each => each.applicant)
+      if a.rule.outcome != b.rule.outcome and not applicants.is_empty() {
+        found.push(Dispute { first, second, applicants })
+      }
+    }
+  }
+
+  found
+}
+
+// Random rules seldom make a table that passes. This has the fallbacks agree, adds one for
+// everyone, and settles each dispute by having one of its rules give way, by their ranks.
+pub fn settled(drawn: [Drawn]) -> List<Ranked> {
+  var rules = without_loops(drawn)
+  anyone = Conditions { skips_year: [false; 3], skips_age: [false; 4], wishes: [:either; 3] }
+  rules.push(Ranked {
+    rule: Rule { conditions: anyone, outcome: :flat },
+    is_fallback: true,
+    named: [],
+  })
+
+  for edit each in rules {
+    if each.is_fallback { each.rule.outcome = :flat }
+  }
+
+  for dispute in disputes(rules) {
+    (a, b) = (dispute.first, dispute.second)
+    if drawn[a].rank <= drawn[b].rank { rules[b].named.push(a) } else { rules[a].named.push(b) }
+  }
+
+  rules
 }

@@ -50,15 +50,24 @@ fn describe_conflict(table: Table, conflict: Conflict) -> Text {
   proved require conflict.is_real(table)
 
   (first, second) = (table.rows[conflict.first], table.rows[conflict.second])
+  both = describe_group(conflicts.overlap(table, first, second), table.everyone)
+  exceptions = conflicts.exceptions(table, conflict)
   """
     {describe_row(first)}, but {describe_row(second)}
-      Who:      {describe_group(conflicts.overlap(table, first, second), table.everyone)}
+      Who:      {both}{if exceptions.is_empty() { "" } else { "; not matching {cite(exceptions)}" }}
       Example:  {describe_applicant(conflict.example, table.everyone)}
 
     """
 }
 
 fn describe_row(row: Row) -> Text { "row {row.name} (line {row.line}) gives {row.outcome}" }
+
+// As in "row access" or "rows access, minors".
+fn cite(rows: [read Row]) -> Text {
+  "{if rows.size == 1 { "row" } else { "rows" }} {names_of(rows)}"
+}
+
+fn names_of(rows: [read Row]) -> Text { rows.map(row => row.name).join(", ") }
 
 fn describe_group(group: Group, everyone: Group) -> Text {
   proved require everyone.allowed.has_all(group.required)
@@ -169,12 +178,18 @@ fn printable(text: Str) -> Text {
 
 data Answer { text: Text, is_classified: Bool }
 
-// The text gives the outcome of each row that the applicant matches, and names just those rows.
+// The text gives the outcome of each row that applies, and cites just those rows. It goes on to
+// name every other row that the applicant matches.
 spec fn cites_rows(text: Str, table: Table, applicant: Applicant) -> Bool {
-  rows = table.rows.filter(row => row.matches(applicant))
+  rows = table.rows.filter(row => table.applies(row, applicant))
+  others = table.rows.filter(row => row.matches(applicant) and not table.applies(row, applicant))
   noun = if rows.size == 1 { "row" } else { "rows" }
   rows.size > 0 and every row in rows {
-    text == "{row.outcome}, by {noun} " + rows.map(each => each.name).join(", ")
+    text
+      == "{row.outcome}, by {noun} "
+        + rows.map(each => each.name).join(", ")
+        + (if others.is_empty() { "" } else { "; set aside: " })
+        + others.map(each => each.name).join(", ")
   }
 }
 
@@ -216,6 +231,7 @@ fn why_invalid(applicant: Applicant, everyone: Group) -> Mistake {
 }
 
 fn describe_decision(decision: Decision) -> Text {
-  names = decision.rows.map(row => row.name).join(", ")
-  "{decision.outcome}, by {if decision.rows.size == 1 { "row" } else { "rows" }} {names}"
+  var text = "{decision.outcome}, by {cite(decision.rows)}"
+  if not decision.set_aside.is_empty() { text.add("; set aside: {names_of(decision.set_aside)}") }
+  text
 }

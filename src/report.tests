@@ -1,6 +1,7 @@
 // These read the report as an officer would, and judge what it says by the model.
 import unicode
 import ./applicant_file
+import ./ranked_world { Drawn, disputes, ranked_table, stronger_than, without_loops }
 import ./small_world {
   Conditions, Rule, Wish, all_applicants, conflicting_pairs, preamble, table_of, table_text,
 }
@@ -142,6 +143,35 @@ test "a conflict's Who line describes the applicants who match both rows" (rules
       .filter(each => rules[a].conditions.matches(each) and rules[b].conditions.matches(each))
     expect described_by(lines[title + 1]) == both
     expect example_in(lines[title + 2]) == both[0]
+  }
+}
+
+test "a conflict's Who line leaves out those whom a stronger row takes" (drawn: List<Drawn>) {
+  rules = without_loops(drawn)
+  lines = report_lines(ranked_table(rules))
+  for at, dispute in disputes(rules) {
+    (a, b) = (dispute.first, dispute.second)
+    title = lines.find_where(line => line.starts_with("Conflict {at + 1}: row r{a} "))
+      else panic("each conflict is reported")
+    (who, ending) = lines[title + 1].cut_text("; not matching ")
+    both =
+      all_applicants().filter(each => [a, b].all(row => rules[row].rule.conditions.matches(each)))
+    expect described_by(who) == both
+
+    taking = Set.of(stronger_than(rules, a) + stronger_than(rules, b))
+      .keys()
+      .sorted()
+      .filter(row => both.any(each => rules[row].rule.conditions.matches(each)))
+    names = taking.map(row => "r{row}").join(", ")
+    expect (ending else "") == match taking.size {
+      0 => ""
+      1 => "row {names}"
+      else => "rows {names}"
+    }
+
+    expect both.filter(each => not taking.any(row => rules[row].rule.conditions.matches(each)))
+      == dispute.applicants
+    expect dispute.applicants.has(example_in(lines[title + 2]))
   }
 }
 

@@ -48,12 +48,53 @@ pub fn Table.of(take everyone: Group, take rows: List<Row>) -> Table {
 
 pub fn Row.matches(self, applicant: Applicant) -> Bool { @conditions.has(applicant) }
 
+// This ignores the line number, since moving a row in the file changes it.
+pub spec fn Row.is_same_as(self, other: Row) -> Bool {
+  @name == other.name
+    and identical(@conditions, other.conditions)
+    and @outcome == other.outcome
+    and identical(@gives_way_to, other.gives_way_to)
+}
+
 pub fn Table.is_valid(self, applicant: Applicant) -> Bool { @everyone.has(applicant) }
 
 pub spec fn Table.leaves_out(self, applicant: Applicant) -> Bool {
   @is_valid(applicant) and not @rows.any(row => row.matches(applicant))
 }
 
+pub spec fn Table.gives_way(self, row: Row, other: Row) -> Bool {
+  precedence.gives_way(@rows, row, other)
+}
+
+pub spec fn Table.applies(self, row: Row, applicant: Applicant) -> Bool {
+  row.matches(applicant)
+    and not any other in @rows { @gives_way(row, other) and other.matches(applicant) }
+}
+
 pub spec fn Table.disagrees(self, a: Row, b: Row, applicant: Applicant) -> Bool {
-  @is_valid(applicant) and a.matches(applicant) and b.matches(applicant) and a.outcome != b.outcome
+  @is_valid(applicant)
+    and @applies(a, applicant)
+    and @applies(b, applicant)
+    and a.outcome != b.outcome
+}
+
+pub fn Table.conditions_at(self, positions: BitSet) -> List<read Group> {
+  proved require every at: Int {
+    if positions.has(at) { 0 <= at < @rows.size }
+  }
+
+  claim every applicant: Applicant {
+    result.any(group => group.has(applicant))
+      == any at, row in @rows { positions.has(at) and row.matches(applicant) }
+  }
+
+  var groups = List<read Group>()
+  for at in positions.list() { groups.push(@rows[at].conditions) }
+  groups
+}
+
+pub proof fn giving_way_leaves_nobody_out(table: Table, applicant: Applicant) {
+  claim if table.rows.any(row => row.matches(applicant)) {
+    any row in table.rows { table.applies(row, applicant) }
+  }
 }

@@ -25,20 +25,22 @@ pub fn simplest(group: Group, rows: [read Group]) -> Applicant? {
   lowest = try group.example()
   if not rows.any(row => row.has(lowest)) { return lowest }
 
-  var best = try find(group, rows)
-  while find(Group { ..group, years: group.years.below(best.year) }, rows) is some(better) {
-    best = better
+  var best = try find(group, rows), narrowed = copy group
+  loop {
+    narrowed.years = group.years.below(best.year)
+    best = find(narrowed, rows) else break
   }
 
-  same_year = Group { ..group, years: group.years.only(best.year) }
-  while find(Group { ..same_year, ages: group.ages.below(best.age) }, rows) is some(better) {
-    best = better
+  narrowed.years = group.years.only(best.year)
+  loop {
+    narrowed.ages = group.ages.below(best.age)
+    best = find(narrowed, rows) else break
   }
 
-  same_age = Group { ..same_year, ages: group.ages.only(best.age) }
-  while find(same_age, rows, max_requests: best.requests.size - 1) is some(better) { best = better }
-
-  best
+  narrowed.ages = group.ages.only(best.age)
+  loop {
+    best = find(narrowed, rows, max_requests: best.requests.size - 1) else return best
+  }
 }
 
 spec fn is_within(applicant: Applicant, max_requests: Int?) -> Bool {
