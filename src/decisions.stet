@@ -4,6 +4,7 @@ import ./conflicts { Conflict }
 import ./gaps { Gap }
 import ./groups { Applicant }
 import ./tables { Row, Table }
+import ./unmatched
 
 // Every valid applicant has a row that applies, and all that apply agree.
 pub spec fn is_sound(table: Table) -> Bool {
@@ -43,6 +44,25 @@ pub fn check(table: Table) -> Verdict {
   } else {
     :failed(findings)
   }
+}
+
+pub spec fn never_applies(row: Row, table: Table) -> Bool {
+  every applicant: Applicant {
+    not (table.is_valid(applicant) and table.applies(row, applicant))
+  }
+}
+
+// The rows that apply to nobody, in table order.
+pub fn Checked.idle_rows(self) -> List<read Row> {
+  claim result == @table.rows.filter(row => never_applies(row, @table))
+
+  var rows = List<read Row>()
+  for at, row in @table.rows {
+    matching = @table.everyone.intersection(row.conditions)
+    if not unmatched.exists(matching, @table.conditions_at(@table.stronger[at])) { rows.push(row) }
+  }
+
+  rows
 }
 
 // `rows` apply to the applicant, and those that are `set_aside` match them but give way.

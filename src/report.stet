@@ -13,7 +13,15 @@ import ./tables { Row, Table }
 const no_requests = "nothing"
 
 pub fn passed(checked: Checked) -> Text {
-  "The table passes: {checked.table.rows.size.with_noun("row", "rows")}, no gaps and no conflicts.\n"
+  claim terminates
+
+  row_count = checked.table.rows.size.with_noun("row", "rows")
+  var text = "The table passes: {row_count}, no gaps and no conflicts.\n"
+  for row in checked.idle_rows() {
+    text.add("Row {row.name} (line {row.line}) never applies: it always gives way.\n")
+  }
+
+  text
 }
 
 pub fn failed(table: Table, findings: Findings) -> Text {

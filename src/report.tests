@@ -1,7 +1,9 @@
 // These read the report as an officer would, and judge what it says by the model.
 import unicode
 import ./applicant_file
-import ./ranked_world { Drawn, disputes, ranked_table, stronger_than, without_loops }
+import ./ranked_world {
+  Drawn, disputes, ranked_table, settled, standings, stronger_than, without_loops,
+}
 import ./small_world {
   Conditions, Rule, Wish, all_applicants, conflicting_pairs, preamble, table_of, table_text,
 }
@@ -193,6 +195,20 @@ test "pasting in the suggested rows fills every gap, and adds no conflict" (rule
   mended = table_file.read(text)
   expect gaps.find(mended).is_empty()
   expect conflicts.find(mended).size == conflicting_pairs(rules).size
+}
+
+test "each row that applies to nobody is listed when the table passes" (drawn: List<Drawn>) {
+  rules = settled(drawn)
+  everyone = standings(rules)
+  var expected = "The table passes: {rules.size.with_noun("row")}, no gaps and no conflicts.\n"
+  for at in 0..rules.size {
+    if not everyone.any(each => each.applying.has(at)) {
+      expected.add("Row r{at} (line {at + 6}) never applies: it always gives way.\n")
+    }
+  }
+
+  :passed(checked) = decisions.check(ranked_table(rules)) else panic("the table should have passed")
+  expect passed(checked) == expected
 }
 
 test "a table with no rows leaves out everyone" {
