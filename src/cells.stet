@@ -3,6 +3,7 @@ import unicode
 import ./groups { Group }
 import ./meaning
 import ./numbers { Numbers, Span }
+import ./tables { GivesWayTo }
 
 pub data Mistake { message: Text }
 
@@ -187,6 +188,21 @@ pub fn read_requests(text: Str, declared: Set<Text>) -> (Set<Text>, Set<Text>) {
   }
 
   (required, declared.difference(absent))
+}
+
+pub fn read_gives_way_to(text: Str) -> GivesWayTo {
+  claim succeeds == meaning.is_gives_way_cell(text)
+  claim if succeeds {
+    match result {
+      :all_but_fallbacks => text == "*"
+      :named(names) => text != "*"
+        and every name: Text { names.has(name) == meaning.lists_name(text, name) }
+    }
+  }
+
+  if text == any_value { return :all_but_fallbacks }
+  if text.is_empty() { return :named(Set()) }
+  :named(Set.of(split_trimmed(text, ',').map(item => read_name(item, "a row to give way to"))))
 }
 
 // Writes the year, age and requests cells of a row that would match just this group.

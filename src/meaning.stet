@@ -109,10 +109,25 @@ pub spec fn is_request_list(list: Str) -> Bool {
 
 // Whether the applicant meets every condition that's written on a row's line.
 pub spec fn row_has(line: Str, applicant: Applicant) -> Bool {
-  pieces(line, '|') is [_, years, ages, requests, _]
+  pieces(line, '|') is [_, years, ages, requests, ..]
     and number_meets(years, applicant.year)
     and number_meets(ages, applicant.age)
     and requests_meet(requests, applicant.requests)
+}
+
+// A sixth cell that's left off is blank.
+pub spec fn gives_way_cell(line: Str) -> Str {
+  if pieces(line, '|') is [_, _, _, _, _, cell] { cell } else { "" }
+}
+
+pub spec fn is_fallback(line: Str) -> Bool { gives_way_cell(line) == "*" }
+
+pub spec fn names_row(line: Str, name: Str) -> Bool {
+  not is_fallback(line) and lists_name(gives_way_cell(line), name)
+}
+
+pub spec fn is_gives_way_cell(cell: Str) -> Bool {
+  cell == "" or cell == "*" or every item in pieces(cell, ',') { is_name(item) }
 }
 
 pub spec fn is_stray(char: Char) -> Bool { char != '\t' and char.is_unsafe_to_print() }
@@ -121,9 +136,10 @@ pub spec fn has_stray_text(line: Str) -> Bool {
   line.contains("//") or any char in line.chars { is_stray(char) }
 }
 
-pub spec fn is_row(line: Str, everyone: Group, outcomes: Set<Text>) -> Bool {
+pub spec fn is_row(line: Str, everyone: Group, outcomes: Set<Text>, columns: Int) -> Bool {
   not has_stray_text(line)
-    and pieces(line, '|') is [name, years, ages, requests, outcome]
+    and pieces(line, '|').size <= columns
+    and pieces(line, '|') is [name, years, ages, requests, outcome, ..]
     and is_name(name)
     and years != ""
     and ages != ""
@@ -132,6 +148,7 @@ pub spec fn is_row(line: Str, everyone: Group, outcomes: Set<Text>) -> Bool {
     and is_number_condition(ages, everyone.ages)
     and is_requests_condition(requests, everyone.allowed)
     and outcomes.has(outcome)
+    and is_gives_way_cell(gives_way_cell(line))
 }
 
 // The characters at which Unicode has an editor start a new line.
@@ -148,6 +165,7 @@ pub spec fn is_ignored(line: Str) -> Bool { is_blank(line) or is_comment(unicode
 
 pub spec fn is_header(line: Str) -> Bool {
   pieces(line, '|').join(" | ") == "row | year | age | requests | outcome"
+    or pieces(line, '|').join(" | ") == "row | year | age | requests | outcome | gives way to"
 }
 
 // What follows the colon, if the line declares this key.

@@ -125,3 +125,24 @@ pub fn settled(drawn: [Drawn]) -> List<Ranked> {
 
   rules
 }
+
+pub fn long_preamble() -> Text {
+  small_world.preamble.replace("| outcome", "| outcome | gives way to")
+}
+
+pub fn ranked_text(rules: [Ranked]) -> Text {
+  short = small_world.table_text(rules.map(each => each.rule))
+  var text = long_preamble()
+  for at, line in short.lines()[5..] {
+    cell: Text = if rules[at].is_fallback {
+      "*"
+    } else {
+      rules[at].named.map(other => "r{other}").join(", ")
+    }
+
+    // Every other blank cell is left off.
+    text.add(if cell.is_empty() and at % 2 == 0 { "{line}\n" } else { "{line} | {cell}\n" })
+  }
+
+  text
+}

@@ -10,10 +10,14 @@ pub data LineMistake { line: Int, message: Text }
 pub data Unreadable { mistakes: List<LineMistake> }
 
 const header = "row | year | age | requests | outcome"
+const long_header = "row | year | age | requests | outcome | gives way to"
 const comment_mark = "//"
 
 data Line { number: Int, text: Str }
-data Declared { everyone: Group, outcomes: Set<Text> }
+data Declared { everyone: Group, outcomes: Set<Text>, has_sixth_column: Bool }
+
+// The first row that has some name.
+data Owner { line: Int, is_fallback: Bool }
 
 // The declarations that have been read so far.
 data Draft {
@@ -63,8 +67,12 @@ pub fn read(text: Str) -> Table {
       any done in lines[..at] { meaning.declares_names(done.text, "requests", names) }
     }
 
-    if cells.split_trimmed(line.text, '|').join(" | ") == header {
-      declared = draft.finish() catch e { fail unreadable_at(line.number, e.message) }
+    titles = cells.split_trimmed(line.text, '|').join(" | ")
+    if titles == header or titles == long_header {
+      declared = draft.finish(has_sixth_column: titles == long_header) catch e {
+        fail unreadable_at(line.number, e.message)
+      }
+
       rows = read_rows(lines[at + 1..], declared)
       return Table.of(declared.everyone, rows) catch e { fail unreadable_for(e) }
     }
@@ -174,29 +182,39 @@ fn set_once<T>(edit slot: T?, key: Str, take value: T) {
   slot = value
 }
 
-fn Draft.finish(self) -> Declared {
+fn Draft.finish(self, has_sixth_column: Bool) -> Declared {
   years = @years else fail not_declared("year")
   ages = @ages else fail not_declared("age")
   allowed = @requests else fail not_declared("requests")
   outcomes = @outcomes else fail not_declared("outcomes")
-  Declared { everyone: Group { years, ages, required: Set(), allowed }, outcomes }
+  Declared { everyone: Group { years, ages, required: Set(), allowed }, outcomes, has_sixth_column }
 }
 
 fn not_declared(key: Str) -> Mistake {
   Mistake { message: "a line for {key}: has to come before the header" }
 }
 
-// The row has the line's name and outcome, and matches just the valid applicants whom it describes.
+// The row has the line's name and outcome, gives way as it says, and matches just the valid
+// applicants whom it describes.
 spec fn is_row_on(row: Row, line: Line, everyone: Group) -> Bool {
   row.line == line.number
-    and meaning.pieces(line.text, '|') is [name, _, _, _, outcome]
+    and meaning.pieces(line.text, '|') is [name, _, _, _, outcome, ..]
     and row.name == name
     and row.outcome == outcome
+    and gives_way_as_written(row, line.text)
     and every applicant: Applicant {
       if everyone.has(applicant) {
         row.matches(applicant) == meaning.row_has(line.text, applicant)
       }
     }
+}
+
+spec fn gives_way_as_written(row: Row, line: Str) -> Bool {
+  match row.gives_way_to {
+    :all_but_fallbacks => meaning.is_fallback(line)
+    :named(names) => not meaning.is_fallback(line)
+      and every name: Text { names.has(name) == meaning.names_row(line, name) }
+  }
 }
 
 spec fn are_rows_on(rows: [Row], lines: [Line], everyone: Group) -> Bool {
@@ -209,11 +227,35 @@ spec fn are_in_order(lines: [Line]) -> Bool {
   }
 }
 
-// The line isn't a well-formed row, or it repeats an earlier row's name.
-spec fn is_faulty(lines: [Line], at: Int, declared: Declared) -> Bool {
+spec fn is_well_formed(line: Line, declared: Declared) -> Bool {
+  columns = if declared.has_sixth_column { 6 } else { 5 }
+  meaning.is_row(line.text, declared.everyone, declared.outcomes, columns)
+}
+
+spec fn is_first_named(lines: [Line], at: Int, name: Str) -> Bool {
   0 <= at < lines.size
-    and (not meaning.is_row(lines[at].text, declared.everyone, declared.outcomes)
-      or any before in 0..at { lines[before].first_cell() == lines[at].first_cell() })
+    and lines[at].first_cell() == name
+    and every before in 0..at { lines[before].first_cell() != name }
+}
+
+spec fn can_be_named(lines: [Line], name: Str) -> Bool {
+  any at, line in lines {
+    is_first_named(lines, at, name) and not meaning.is_fallback(line.text)
+  }
+}
+
+// The row repeats an earlier row's name, or it names itself, a fallback or a row that doesn't
+// exist.
+spec fn misuses_a_name(lines: [Line], at: Int) -> Bool {
+  0 <= at < lines.size
+    and (not is_first_named(lines, at, lines[at].first_cell()) or any name: Text {
+      meaning.names_row(lines[at].text, name)
+        and (name == lines[at].first_cell() or not can_be_named(lines, name))
+    })
+}
+
+spec fn is_faulty(lines: [Line], at: Int, declared: Declared) -> Bool {
+  0 <= at < lines.size and (not is_well_formed(lines[at], declared) or misuses_a_name(lines, at))
 }
 
 spec fn is_reported(line: Line, mistakes: [LineMistake]) -> Bool {
@@ -232,16 +274,10 @@ fn read_rows(lines: [Line], declared: Declared) -> List<Row> {
     }
   }
 
-  var rows = List<Row>(), mistakes = List<LineMistake>(), line_of_name = Map<Text, Int>()
+  owners = owners_of_names(lines)
+  var rows = List<Row>(), mistakes = List<LineMistake>()
   for at, line in lines {
     invariant if mistakes.is_empty() { are_rows_on(rows, lines[..at], declared.everyone) }
-    invariant every name, number in line_of_name {
-      any done in 0..at {
-        lines[done].first_cell() == name and lines[done].number == number
-      }
-    }
-
-    invariant every done in 0..at { line_of_name.has(lines[done].first_cell()) }
     invariant every mistake in mistakes {
       any done in 0..at {
         lines[done].number == mistake.line and is_faulty(lines, done, declared)
@@ -252,15 +288,12 @@ fn read_rows(lines: [Line], declared: Declared) -> List<Row> {
       if is_faulty(lines, done, declared) { is_reported(lines[done], mistakes) }
     }
 
-    // A faulty row still takes its name, or mending it would uncover another mistake.
-    first_use = line_of_name.get_or_insert(line.first_cell(), line.number)
     row = read_row(line, declared) catch e {
       mistakes.push(LineMistake { line: line.number, message: e.message })
       continue
     }
 
-    if first_use != row.line {
-      message = "line {first_use} already has a row named \"{row.name}\""
+    if naming_mistake(row, owners) is some(message) {
       mistakes.push(LineMistake { line: row.line, message })
     }
 
@@ -271,6 +304,49 @@ fn read_rows(lines: [Line], declared: Declared) -> List<Row> {
   rows
 }
 
+// A faulty row still takes its name, or mending it would uncover another mistake.
+fn owners_of_names(lines: [Line]) -> Map<Text, Owner> {
+  claim every line in lines { result.has(line.first_cell()) }
+  claim every name, owner in result {
+    any at, line in lines {
+      is_first_named(lines, at, name)
+        and owner.line == line.number
+        and owner.is_fallback == meaning.is_fallback(line.text)
+    }
+  }
+
+  var owners = Map<Text, Owner>()
+  for line in lines {
+    is_fallback = line.sixth_cell() == cells.any_value
+    _ = owners.get_or_insert(line.first_cell(), Owner { line: line.number, is_fallback })
+  }
+
+  owners
+}
+
+fn naming_mistake(row: Row, owners: Map<Text, Owner>) -> Text? {
+  if owners.get(row.name) is some(first) and first.line != row.line {
+    return "line {first.line} already has a row named \"{row.name}\""
+  }
+
+  :named(names) = row.gives_way_to else return none
+  for name in names {
+    if name == row.name { return "row \"{name}\" can't give way to itself" }
+    owner = owners.get(name) else return "there's no row named \"{name}\" to give way to"
+    if owner.is_fallback {
+      return "can't give way to row \"{name}\", which is a fallback"
+    }
+  }
+
+  none
+}
+
+fn Line.sixth_cell(self) -> Str {
+  claim result == meaning.gives_way_cell(@text)
+
+  if cells.split_trimmed(@text, '|') is [_, _, _, _, _, cell] { cell } else { "" }
+}
+
 fn Line.first_cell(self) -> Str {
   claim result == meaning.pieces(@text, '|')[0]
 
@@ -278,13 +354,23 @@ fn Line.first_cell(self) -> Str {
 }
 
 fn read_row(line: Line, declared: Declared) -> Row {
-  claim succeeds == meaning.is_row(line.text, declared.everyone, declared.outcomes)
+  claim succeeds == is_well_formed(line, declared)
   claim if succeeds { is_row_on(result, line, declared.everyone) }
 
   refuse_stray_text(line.text)
   parts = cells.split_trimmed(line.text, '|')
-  [name_cell, year_cell, age_cell, requests_cell, outcome] = parts
-    else fail Mistake { message: "expected 5 cells ({header}), but found {parts.size}" }
+  if parts.size != 5 and not (parts.size == 6 and declared.has_sixth_column) {
+    expected = if declared.has_sixth_column {
+      "5 or 6 cells ({long_header})"
+    } else {
+      "5 cells ({header})"
+    }
+
+    fail Mistake { message: "expected {expected}, but found {parts.size}" }
+  }
+
+  (name_cell, year_cell, age_cell, requests_cell, outcome) =
+    (parts[0], parts[1], parts[2], parts[3], parts[4])
   if [year_cell, age_cell, requests_cell].any(cell => cell.is_empty()) {
     fail Mistake { message: "a condition is blank: write {cells.any_value} for any value" }
   }
@@ -297,5 +383,7 @@ fn read_row(line: Line, declared: Declared) -> Row {
     fail cells.undeclared_name("outcome", outcome, declared.outcomes)
   }
 
-  Row { name, line: line.number, conditions: Group { years, ages, required, allowed }, outcome }
+  conditions = Group { years, ages, required, allowed }
+  gives_way_to = cells.read_gives_way_to(line.sixth_cell())
+  Row { name, line: line.number, conditions, outcome, gives_way_to }
 }

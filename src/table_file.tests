@@ -1,3 +1,6 @@
+import ./ranked_world {
+  Drawn, long_preamble, on_loops, ranked_table, ranked_text, with_any_loops, without_loops,
+}
 import ./small_world { Rule, preamble, table_of, table_text }
 
 fn mistakes(text: Str) -> List<Text> {
@@ -113,4 +116,59 @@ test "a damaged table is refused, or has only rows that match someone" (at: u8, 
   for row in table.rows {
     expect row.conditions.example() is some(applicant) and table.is_valid(applicant)
   }
+}
+
+test "a table with the sixth column reads as it was meant" (drawn: List<Drawn>) {
+  rules = without_loops(drawn)
+  expect read(ranked_text(rules)) == ranked_table(rules)
+}
+
+test "a sixth cell is still a mistake under the old header" {
+  expect mistakes(preamble + "a | * | * | * | hall\nb | * | * | * | hall |{each("", "*", "a")}")
+    == ["7: expected 5 cells (row | year | age | requests | outcome), but found 6"]
+}
+
+test "a row that names the wrong row is reported with the other faulty rows" {
+  rows = """
+    a    | * | * | * | hall | b, a
+    b    | * | * | * | hall | rest
+    c    | * | * | * | hall | a, A
+    d    | 3 | * | * | hall | nobody
+    e    | * | * | * | hall | d, d, i
+    f    | * | * | * | hall | a,
+    g    | * | * | * | hall | a, *
+    h    | * | * | * | hall | a | b
+    i    | * | * | hall
+    rest | * | * | * | tent | *
+    e    | * | * | * | hall | *
+    j    | * | * | * | hall | e
+    """
+  cell_count = "expected 5 or 6 cells (row | year | age | requests | outcome | gives way to)"
+  expect mistakes(long_preamble() + rows) == [
+    "6: row \"a\" can't give way to itself",
+    "7: can't give way to row \"rest\", which is a fallback",
+    "8: there's no row named \"A\" to give way to",
+    "9: year 3 isn't declared (the table has 1..2, 4)",
+    "11: a row to give way to is missing",
+    "12: \"*\" can't be a row to give way to: a name isn't *, and has none of , ; |",
+    "13: {cell_count}, but found 7",
+    "14: {cell_count}, but found 4",
+    "15: the outcome \"tent\" isn't declared (the table has hall, flat)",
+    "16: line 10 already has a row named \"e\"",
+  ]
+}
+
+test "each row on a loop is reported, unless some row is faulty" (drawn: List<Drawn>) {
+  rules = with_any_loops(drawn)
+  expect mistakes(ranked_text(rules)) == on_loops(rules)
+    .map(at => "{at + 6}: row \"r{at}\" gives way in a loop that leads back to it")
+  expect mistakes(ranked_text(rules) + "x | * | * | * | hall | y")
+    == ["{rules.size + 6}: there's no row named \"y\" to give way to"]
+}
+
+test "a row between two loops isn't on either" {
+  rows =
+    ["a | b", "b | a, c", "c | d", "d | e", "e | d"].map(row => row.replace("|", "|*|*|*|hall|"))
+  expect mistakes(long_preamble() + rows.join("\n")).map(each => copy each.cut(':').0)
+    == ["6", "7", "9", "10"]
 }
