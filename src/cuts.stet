@@ -73,6 +73,22 @@ pub fn halve(group: Group, rows: [read Group]) -> Halves {
   Halves { first: low, second: high, first_is_harder: false }
 }
 
+// The rows that have an unsettled condition on the same attribute as some other row.
+pub fn entangled(group: Group, rows: [read Group]) -> List<read Group> {
+  claim every row in result {
+    any same in rows { identical(same, row) }
+  }
+
+  var seen = Set<Attribute>(), shared = Set<Attribute>()
+  for row in rows {
+    for attribute in unsettled_attributes(group, row) {
+      if not seen.add(attribute) { shared.add(attribute) }
+    }
+  }
+
+  rows.filter(row => unsettled_attributes(group, row).any(attribute => shared.has(attribute)))
+}
+
 fn sides(group: Group, cut: Cut) -> (Group, Group) {
   claim if divides(cut, group) {
     room_to_cut(result.0) < room_to_cut(group) and room_to_cut(result.1) < room_to_cut(group)

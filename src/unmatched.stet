@@ -62,7 +62,15 @@ fn find(group: Group, rows: [read Group], max_requests: Int? = none) -> Applican
   if nearby.any(row => row.includes(group)) { return none }
   if max_requests is some(limit) and requests_needed(group, nearby) > limit { return none }
   if not nearby.any(row => row.has(lowest)) { return lowest }
-  halves = cuts.halve(group, nearby)
+
+  // The count of requests needed is exact for rows that stand alone, so those are best cut last.
+  entangled: List<read Group> = if max_requests is none {
+    []
+  } else {
+    cuts.entangled(group, nearby)
+  }
+
+  halves = cuts.halve(group, if entangled.is_empty() { nearby } else { entangled })
   if find(halves.first, nearby, max_requests) is some(found) { return found }
 
   // With a limit, finding nobody doesn't show that the rows cover the first half.

@@ -59,6 +59,21 @@ test "rows on separate pairs of requests don't slow the search" {
     == if first is :absent and second is :absent { 30 } else { 0 }
 }
 
+test "rows on separate pairs don't slow it beside others that force three more requests" {
+  group = with_requests(63)
+  var rows =
+    List.filled_by(30, pair => wishing(group, [(2 * pair, :absent), (2 * pair + 1, :absent)]))
+  for mix in 0..7 {
+    wishes = List.filled_by(
+      3,
+      bit => (60 + bit, if ((mix >> bit) & 1) == 1 { Wish.required } else { Wish.absent }),
+    )
+    rows.push(wishing(group, wishes))
+  }
+
+  expect simplest(group, borrowed(rows))?.requests.size == 33
+}
+
 test "one unmatched age is found in the widest range" {
   top = Int.max_value()
   missing = each(1, 1_000_000_007, top - 1)
