@@ -129,9 +129,11 @@ pub fn exceptions(table: Table, conflict: Conflict) -> List<read Row> {
     }
   }
 
+  stronger = stronger_than_either(table, conflict.first, conflict.second).list()
+  if stronger.is_empty() { return [] }
   both = overlap(table, table.rows[conflict.first], table.rows[conflict.second])
   var rows = List<read Row>()
-  for at in stronger_than_either(table, conflict.first, conflict.second).list() {
+  for at in stronger {
     row = table.rows[at]
     if both.intersection(row.conditions).example() is not none { rows.push(row) }
   }
