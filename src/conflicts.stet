@@ -110,30 +110,53 @@ fn stronger_than_either(table: Table, first: Size, second: Size) -> BitSet {
   positions
 }
 
+pub spec fn matches_both(table: Table, a: Row, b: Row, applicant: Applicant) -> Bool {
+  table.is_valid(applicant) and a.matches(applicant) and b.matches(applicant)
+}
+
+// One of the two gives way to the row, and someone matches all three.
+pub spec fn is_exception(row: Row, table: Table, a: Row, b: Row) -> Bool {
+  (table.gives_way(a, row) or table.gives_way(b, row)) and any applicant: Applicant {
+    matches_both(table, a, b, applicant) and row.matches(applicant)
+  }
+}
+
 // The rows that take some of the applicants who match both of the conflict's rows, in table order.
 pub fn exceptions(table: Table, conflict: Conflict) -> List<read Row> {
   proved require conflict.is_real(table)
   spec a = table.rows[conflict.first]
   spec b = table.rows[conflict.second]
+  claim every row in result { is_exception(row, table, a, b) }
+  claim every row in table.rows {
+    if is_exception(row, table, a, b) {
+      any named in result { identical(named, row) }
+    }
+  }
 
   // So the Who line describes just the applicants who have the conflict.
   claim every applicant: Applicant {
     table.disagrees(a, b, applicant)
-      == (overlap(table, a, b).has(applicant) and not result.any(row => row.matches(applicant)))
-  }
-
-  // No row is named needlessly.
-  claim every row in result {
-    (table.gives_way(a, row) or table.gives_way(b, row)) and any applicant: Applicant {
-      overlap(table, a, b).has(applicant) and row.matches(applicant)
-    }
+      == (matches_both(table, a, b, applicant) and not result.any(row => row.matches(applicant)))
   }
 
   stronger = stronger_than_either(table, conflict.first, conflict.second).list()
+  prove every at, row in table.rows {
+    if is_exception(row, table, a, b) {
+      any listed in stronger { listed == at }
+    }
+  }
+
   if stronger.is_empty() { return [] }
   both = overlap(table, table.rows[conflict.first], table.rows[conflict.second])
   var rows = List<read Row>()
-  for at in stronger {
+  for index, at in stronger {
+    invariant every row in rows { is_exception(row, table, a, b) }
+    invariant every done in stronger[..index] {
+      if is_exception(table.rows[done], table, a, b) {
+        any named in rows { identical(named, table.rows[done]) }
+      }
+    }
+
     row = table.rows[at]
     if both.intersection(row.conditions).example() is not none { rows.push(row) }
   }

@@ -1,5 +1,4 @@
 // Checks a table, and classifies applicants by one that has passed.
-import bitset { BitSet }
 import ./conflicts { Conflict }
 import ./gaps { Gap }
 import ./groups { Applicant }
@@ -38,6 +37,13 @@ pub fn check(table: Table) -> Verdict {
       and identical(findings.conflicts, conflicts.find(table))
   }
 
+  prove every applicant: Applicant {
+    table.rows.any(row => row.matches(applicant))
+      == any row in table.rows { table.applies(row, applicant) }
+  } by {
+    tables.giving_way_leaves_nobody_out(table, applicant)
+  }
+
   findings = Findings { gaps: gaps.find(table), conflicts: conflicts.find(table) }
   if findings.gaps.is_empty() and findings.conflicts.is_empty() {
     :passed(Checked { table })
@@ -58,6 +64,9 @@ pub fn Checked.idle_rows(self) -> List<read Row> {
 
   var rows = List<read Row>()
   for at, row in @table.rows {
+    invariant rows == @table.rows[..at].filter(done => never_applies(done, @table))
+
+    proof tables.applies_unless_taken(@table, at)
     matching = @table.everyone.intersection(row.conditions)
     if not unmatched.exists(matching, @table.conditions_at(@table.stronger[at])) { rows.push(row) }
   }
@@ -81,13 +90,16 @@ pub fn Checked.classify(self, applicant: Applicant) -> Decision? {
   }
 
   if not @table.is_valid(applicant) { return none }
-  var matched = BitSet.new()
-  for at, row in @table.rows {
-    if row.matches(applicant) { matched.add(at) }
-  }
-
+  matched = @table.matching_positions(applicant)
   var rows = List<read Row>(), set_aside = List<read Row>()
   for at, row in @table.rows {
+    invariant rows == @table.rows[..at].filter(done => @table.applies(done, applicant))
+    invariant set_aside == @table.rows[..at].filter(
+      done => done.matches(applicant) and not @table.applies(done, applicant)
+    )
+
+    proof tables.applies_unless_taken(@table, at)
+    prove @table.stronger[at].has_any(matched) == @table.matches_any(@table.stronger[at], applicant)
     if not matched.has(at) { continue }
     if @table.stronger[at].has_any(matched) { set_aside.push(row) } else { rows.push(row) }
   }
@@ -97,13 +109,7 @@ pub fn Checked.classify(self, applicant: Applicant) -> Decision? {
 }
 
 pub spec fn is_reordering(a: Table, b: Table) -> Bool {
-  identical(a.everyone, b.everyone) and has_rows_of(a, b) and has_rows_of(b, a)
-}
-
-pub spec fn has_rows_of(table: Table, other: Table) -> Bool {
-  every row in other.rows {
-    any same in table.rows { same.is_same_as(row) }
-  }
+  identical(a.everyone, b.everyone) and a.has_rows_of(b) and b.has_rows_of(a)
 }
 
 pub proof fn order_does_not_change_which_rows_apply(a: Table, b: Table, applicant: Applicant) {
@@ -112,6 +118,9 @@ pub proof fn order_does_not_change_which_rows_apply(a: Table, b: Table, applican
     every same in b.rows {
       if same.is_same_as(row) { a.applies(row, applicant) == b.applies(same, applicant) }
     }
+  } by {
+    tables.still_applies(a, b, row, same, applicant)
+    tables.still_applies(b, a, same, row, applicant)
   }
 }
 
@@ -120,11 +129,37 @@ pub proof fn order_does_not_change_the_verdict(a: Table, b: Table) {
   claim if check(a) returns first and check(b) returns second {
     (first is :passed(_)) == (second is :passed(_))
   }
+
+  stays_sound(a, b)
+  stays_sound(b, a)
 }
 
 pub proof fn order_does_not_change_an_outcome(a: Checked, b: Checked, applicant: Applicant) {
   require is_reordering(a.table, b.table)
   claim if a.classify(applicant) returns first and b.classify(applicant) returns second {
     first?.outcome == second?.outcome
+  }
+
+  order_does_not_change_which_rows_apply(a.table, b.table, applicant)
+}
+
+proof fn stays_sound(a: Table, b: Table) {
+  require is_reordering(a, b)
+  claim if is_sound(a) { is_sound(b) }
+
+  prove every applicant: Applicant {
+    if a.rows.any(row => a.applies(row, applicant)) { b.rows.any(row => b.applies(row, applicant)) }
+  } by {
+    order_does_not_change_which_rows_apply(a, b, applicant)
+  }
+
+  prove every applicant: Applicant {
+    every row in b.rows {
+      if b.applies(row, applicant) {
+        any same in a.rows { same.outcome == row.outcome and a.applies(same, applicant) }
+      }
+    }
+  } by {
+    order_does_not_change_which_rows_apply(b, a, applicant)
   }
 }

@@ -239,6 +239,12 @@ fn why_invalid(applicant: Applicant, everyone: Group) -> Mistake {
 }
 
 fn describe_decision(decision: Decision) -> Text {
+  claim result
+    == "{decision.outcome}, by {if decision.rows.size == 1 { "row" } else { "rows" }} "
+      + decision.rows.map(each => each.name).join(", ")
+      + (if decision.set_aside.is_empty() { "" } else { "; set aside: " })
+      + decision.set_aside.map(each => each.name).join(", ")
+
   var text = "{decision.outcome}, by {cite(decision.rows)}"
   if not decision.set_aside.is_empty() { text.add("; set aside: {names_of(decision.set_aside)}") }
   text

@@ -293,6 +293,7 @@ fn read_rows(lines: [Line], declared: Declared) -> List<Row> {
       continue
     }
 
+    proof owners_show_misuse(lines, at, row, owners)
     if naming_mistake(row, owners) is some(message) {
       mistakes.push(LineMistake { line: row.line, message })
     }
@@ -304,16 +305,19 @@ fn read_rows(lines: [Line], declared: Declared) -> List<Row> {
   rows
 }
 
-// A faulty row still takes its name, or mending it would uncover another mistake.
-fn owners_of_names(lines: [Line]) -> Map<Text, Owner> {
-  claim every line in lines { result.has(line.first_cell()) }
-  claim every name, owner in result {
+spec fn are_owners(owners: Map<Text, Owner>, lines: [Line]) -> Bool {
+  (every line in lines { owners.has(line.first_cell()) }) and every name, owner in owners {
     any at, line in lines {
       is_first_named(lines, at, name)
         and owner.line == line.number
         and owner.is_fallback == meaning.is_fallback(line.text)
     }
   }
+}
+
+// A faulty row still takes its name, or mending it would uncover another mistake.
+fn owners_of_names(lines: [Line]) -> Map<Text, Owner> {
+  claim are_owners(result, lines)
 
   var owners = Map<Text, Owner>()
   for line in lines {
@@ -324,7 +328,33 @@ fn owners_of_names(lines: [Line]) -> Map<Text, Owner> {
   owners
 }
 
+spec fn has_good_names(row: Row, owners: Map<Text, Owner>) -> Bool {
+  (if owners.get(row.name) is some(first) { first.line == row.line })
+    and if row.gives_way_to is :named(names) {
+      every name in names {
+        name != row.name and owners.get(name) is some(owner) and not owner.is_fallback
+      }
+    }
+}
+
+proof fn owners_show_misuse(lines: [Line], at: Int, row: Row, owners: Map<Text, Owner>) {
+  require are_in_order(lines), are_owners(owners, lines), 0 <= at < lines.size
+  require row.line == lines[at].number,
+    row.name == lines[at].first_cell(),
+    gives_way_as_written(row, lines[at].text)
+  claim has_good_names(row, owners) == not misuses_a_name(lines, at)
+
+  prove every name: Text {
+    can_be_named(lines, name) == (owners.get(name) is some(owner) and not owner.is_fallback)
+  }
+
+  prove is_first_named(lines, at, row.name)
+    == (owners.get(row.name) is some(first) and first.line == row.line)
+}
+
 fn naming_mistake(row: Row, owners: Map<Text, Owner>) -> Text? {
+  claim (result is none) == has_good_names(row, owners)
+
   if owners.get(row.name) is some(first) and first.line != row.line {
     return "line {first.line} already has a row named \"{row.name}\""
   }

@@ -1,4 +1,6 @@
 // A decision table, as it was written. It may still have gaps and conflicts.
+part proofs/tables
+
 import bitset { BitSet }
 import ./groups { Applicant, Group }
 import ./precedence
@@ -78,14 +80,40 @@ pub spec fn Table.disagrees(self, a: Row, b: Row, applicant: Applicant) -> Bool 
     and a.outcome != b.outcome
 }
 
+// Whether the applicant matches a row at any of the positions.
+pub spec fn Table.matches_any(self, positions: BitSet, applicant: Applicant) -> Bool {
+  any at, row in @rows { positions.has(at) and row.matches(applicant) }
+}
+
+pub proof fn applies_unless_taken(table: Table, at: Int) {
+  require 0 <= at < table.rows.size
+  claim every applicant: Applicant {
+    table.applies(table.rows[at], applicant)
+      == (table.rows[at].matches(applicant)
+        and not table.matches_any(table.stronger[at], applicant))
+  }
+}
+
+pub fn Table.matching_positions(self, applicant: Applicant) -> BitSet {
+  claim every at: Int {
+    result.has(at) == (0 <= at < @rows.size and @rows[at].matches(applicant))
+  }
+
+  var positions = BitSet.new()
+  for at, row in @rows {
+    if row.matches(applicant) { positions.add(at) }
+  }
+
+  positions
+}
+
 pub fn Table.conditions_at(self, positions: BitSet) -> List<read Group> {
   proved require every at: Int {
     if positions.has(at) { 0 <= at < @rows.size }
   }
 
   claim every applicant: Applicant {
-    result.any(group => group.has(applicant))
-      == any at, row in @rows { positions.has(at) and row.matches(applicant) }
+    result.any(group => group.has(applicant)) == @matches_any(positions, applicant)
   }
 
   var groups = List<read Group>()
@@ -96,5 +124,15 @@ pub fn Table.conditions_at(self, positions: BitSet) -> List<read Group> {
 pub proof fn giving_way_leaves_nobody_out(table: Table, applicant: Applicant) {
   claim if table.rows.any(row => row.matches(applicant)) {
     any row in table.rows { table.applies(row, applicant) }
+  }
+
+  if table.rows.find_where(row => row.matches(applicant)) is some(at) {
+    some_row_applies(table, at, applicant)
+  }
+}
+
+pub spec fn Table.has_rows_of(self, other: Table) -> Bool {
+  every row in other.rows {
+    any same in @rows { same.is_same_as(row) }
   }
 }

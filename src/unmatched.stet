@@ -1,5 +1,7 @@
 // Finds one member of a group who matches none of some rows. Unlike the search for gaps, it stops
 // at the first, since there can be far too many to list.
+part proofs/unmatched
+
 import ./cuts
 import ./groups { Applicant, Group }
 
@@ -23,22 +25,47 @@ pub fn simplest(group: Group, rows: [read Group]) -> Applicant? {
   }
 
   lowest = try group.example()
+  prove every other: Applicant {
+    if group.has(other) { lowest.requests.size <= other.requests.size }
+  } by {
+    counts_all(other, lowest.requests)
+  }
+
   if not rows.any(row => row.has(lowest)) { return lowest }
 
   var best = try find(group, rows), narrowed = copy group
   loop {
+    invariant is_unmatched(best, group, rows)
+    decreases best.year - Int.min_value()
+
     narrowed.years = group.years.below(best.year)
     best = find(narrowed, rows) else break
   }
 
+  spec year = best.year
+  prove every other: Applicant {
+    if is_unmatched(other, group, rows) { year <= other.year }
+  }
+
   narrowed.years = group.years.only(best.year)
   loop {
+    invariant is_unmatched(best, group, rows) and best.year == year
+    decreases best.age - Int.min_value()
+
     narrowed.ages = group.ages.below(best.age)
     best = find(narrowed, rows) else break
   }
 
+  spec age = best.age
+  prove every other: Applicant {
+    if is_unmatched(other, group, rows) and other.year == year { age <= other.age }
+  }
+
   narrowed.ages = group.ages.only(best.age)
   loop {
+    invariant is_unmatched(best, group, rows) and best.year == year and best.age == age
+    decreases best.requests.size
+
     best = find(narrowed, rows, max_requests: best.requests.size - 1) else return best
   }
 }
@@ -87,9 +114,37 @@ fn requests_needed(group: Group, rows: [read Group]) -> Int {
   }
 
   var counted = copy group.required, needed: Int = group.required.size
-  for requests in rows.filter_map(row => ways_out(group, row)).sorted_by(each => each.size) {
+  choices = rows.filter_map(row => ways_out(group, row)).sorted_by(each => each.size)
+  prove every requests in choices {
+    every applicant: Applicant {
+      if is_unmatched(applicant, group, rows) { applicant.requests.has_any(requests) }
+    }
+  }
+
+  prove every applicant: Applicant {
+    if group.has(applicant) {
+      count_among(applicant, group.required) >= group.required.size
+    }
+  } by {
+    counts_all(applicant, group.required)
+  }
+
+  for requests in choices {
+    invariant every applicant: Applicant {
+      if is_unmatched(applicant, group, rows) { count_among(applicant, counted) >= needed }
+    }
+
     if not counted.has_any(requests) {
+      spec before = counted
       counted.add_all(requests)
+      prove every applicant: Applicant {
+        if applicant.requests.has_any(requests) {
+          count_among(applicant, counted) > count_among(applicant, before)
+        }
+      } by {
+        counts_more(applicant, before, counted)
+      }
+
       needed += 1
     }
   }
