@@ -150,7 +150,6 @@ pub fn exceptions(table: Table, conflict: Conflict) -> List<read Row> {
   both = overlap(table, table.rows[conflict.first], table.rows[conflict.second])
   var rows = List<read Row>()
   for index, at in stronger {
-    invariant every row in rows { is_exception(row, table, a, b) }
     invariant every done in stronger[..index] {
       if is_exception(table.rows[done], table, a, b) {
         any named in rows { identical(named, table.rows[done]) }

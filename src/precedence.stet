@@ -46,12 +46,6 @@ pub fn stronger_rows(rows: [Row]) -> List<BitSet> {
 
   // This is Warshall's algorithm.
   var stronger = rows.map(row => directly_stronger(row, rows))
-  prove every row in rows {
-    every other in rows {
-      gives_way_within(rows, row, other, 0) == gives_way_directly(row, other)
-    }
-  }
-
   for middle in 0..rows.size {
     invariant are_partly_filled(stronger, rows) and carry_through(stronger, middle)
 

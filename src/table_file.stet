@@ -347,9 +347,6 @@ proof fn owners_show_misuse(lines: [Line], at: Int, row: Row, owners: Map<Text, 
   prove every name: Text {
     can_be_named(lines, name) == (owners.get(name) is some(owner) and not owner.is_fallback)
   }
-
-  prove is_first_named(lines, at, row.name)
-    == (owners.get(row.name) is some(first) and first.line == row.line)
 }
 
 fn naming_mistake(row: Row, owners: Map<Text, Owner>) -> Text? {

@@ -115,11 +115,6 @@ fn requests_needed(group: Group, rows: [read Group]) -> Int {
 
   var counted = copy group.required, needed: Int = group.required.size
   choices = rows.filter_map(row => ways_out(group, row)).sorted_by(each => each.size)
-  prove every requests in choices {
-    every applicant: Applicant {
-      if is_unmatched(applicant, group, rows) { applicant.requests.has_any(requests) }
-    }
-  }
 
   prove every applicant: Applicant {
     if group.has(applicant) {

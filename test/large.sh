@@ -59,3 +59,31 @@ code=0
 [ "$code" = 2 ]
 [ ! -s out ]
 grep -qF 'dittos.csv, line 2: a quote joins the lines from here to line 50001,' err
+
+# Each of $1 rows gives way to the next, and the last one to the row named $2.
+make_chain() {
+  awk -v count="$1" -v last="$2" 'BEGIN {
+    print "year: 1..4\nage: 0..9999\nrequests: q0, q1, q2, q3, q4, q5, q6\noutcomes: a, b"
+    print "row | year | age | requests | outcome | gives way to"
+    for (row = 0; row < count; row++) {
+      printf "r%d | * | %d.. | * | %s | %s\n", row, row, (row % 2 ? "b" : "a"),
+        (row + 1 < count ? "r" (row + 1) : last)
+    }
+    print "rest | * | * | * | a | *"
+  }'
+}
+
+make_chain 3000 '' > chain.table
+"$PROGRAM" chain.table applicants.csv > out
+[ "$(sed -n 2p out)" = 'Row rest (line 3006) never applies: it always gives way.' ]
+grep -qxF 'P3 (line 5): b, by row r3; set aside: r0, r1, r2, rest' out
+grep -qxF 'Classified 50,000 of 50,000 applicants.' out
+
+# The first 1,000 rows lead into the loop, but aren't on it.
+make_chain 3000 r1000 > loop.table
+code=0
+"$PROGRAM" loop.table > out 2> err || code=$?
+[ "$code" = 2 ]
+[ ! -s out ]
+[ "$(grep -c 'gives way in a loop' err)" = 2000 ]
+head -n 1 err | grep -qF 'line 1006: row "r1000"'

@@ -1,5 +1,5 @@
-// Why Warshall's algorithm finds just the rows that a row gives way to, and why their order is no
-// matter.
+// Why Warshall's algorithm finds just the rows that a row gives way to, and why their order does
+// not matter.
 part of precedence
 
 pub proof fn carries_through(rows: [Row], a: Row, b: Row, c: Row) {

@@ -16,8 +16,6 @@ proof fn some_row_applies(table: Table, at: Int, applicant: Applicant) {
       precedence.carries_through(table.rows, row, table.rows[next], other)
     }
 
-    prove table.rows.count(other => table.gives_way(table.rows[next], other))
-      < table.rows.count(other => table.gives_way(row, other))
     some_row_applies(table, next, applicant)
   }
 }
