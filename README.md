@@ -1,8 +1,9 @@
 # Housing eligibility decision tables
 
 `eligibility` checks a decision table for student housing, and then classifies a file of applicants
-by it. If any applicant would match no row (a *gap*), or two rows with different outcomes (a
-*conflict*), it reports each such problem with an example applicant, and classifies nobody.
+by it. If any applicant would match no row (a *gap*), or two rows with different outcomes would both
+apply to them (a *conflict*), it reports each such problem with an example applicant, and classifies
+nobody.
 
 ## Running it
 
@@ -79,6 +80,45 @@ and `young` do.
 | `no quiet room` | doesn't ask for it |
 | `quiet room, no step-free access` | both of those |
 
+## Letting a row give way
+
+To state exceptions, add a sixth column to the header, as examples/exceptions.table does:
+
+    row    | year | age | requests         | outcome         | gives way to
+    access | *    | *   | step-free access | Accessible hall
+    quiet  | *    | *   | quiet room       | Quiet house     | access
+    rest   | *    | *   | *                | Waiting list    | *
+
+| Sixth cell | The row gives way to |
+|-|-|
+| blank, or left off | no row |
+| `access, minors` | those rows, whether they're above or below it |
+| `*` | every row that isn't a fallback. This makes it a *fallback* |
+
+Giving way carries through. If A gives way to B, and B to C, then A gives way to C, whether or not the
+applicant matches B. A row *applies* to an applicant who matches it, and matches no row that it gives
+way to. The outcome comes from the rows that apply, and any others that match are named after them:
+
+    Chen Wei (line 4): Accessible hall, by row access; set aside: quiet, rest
+
+**A fallback takes applicants who would otherwise be reported as gaps.** If you forget a row, they get
+the fallback's outcome, and the table still passes. To see who they are, check the table without it.
+
+Two rows with different outcomes still conflict if both apply to someone, even if both are fallbacks.
+The example is the simplest such applicant: lowest year, then lowest age, then fewest requests. If some
+of those who match both rows also match rows that either gives way to, the `Who:` line names those:
+
+    Who:      year 1; any age; asks for quiet room; not matching rows access, minors
+
+A row that applies to nobody may be a slip, but doesn't fail the table. When the table passes, each
+one is listed after the first line:
+
+    Row quiet (line 8) never applies: it always gives way.
+
+A row is faulty if it names itself, a fallback or a row that doesn't exist. If no row is faulty but
+some give way in a loop, each row on a loop is reported. Either way the table is refused, and the exit
+code is 2. Under the five-column header, a sixth cell is a mistake.
+
 ## The file of applicants
 
 It's CSV with the columns `name`, `year`, `age` and `requests`, in any order. Other columns are
@@ -117,24 +157,33 @@ the program with a model that tries every applicant in a small world.
   line below the header that isn't blank or a comment.
 - A comment that's skipped has no line break of any kind inside it, so it can't hide a row.
 - Each row has the name and outcome on its line, and matches just the valid applicants who meet its
-  conditions, with numbers, ranges, open ends, sets, `*` and `no` meaning what they do above.
-- Given the declarations, the rows that are refused are exactly those that are malformed or repeat a
-  name. Each mistake that the reader returns is reported, and then nothing else is printed.
+  conditions, with numbers, ranges, open ends, sets, `*` and `no` meaning what they do above. It
+  names just the rows in its sixth cell, and is a fallback just if that cell is `*`.
+- Given the declarations and the number of columns, the faulty rows are exactly those that are
+  malformed, repeat a name, or name themselves, a fallback or a row that doesn't exist.
+- A table that's read has no loop, and the rows that are found on loops are exactly those that give way
+  to themselves.
+- Each mistake that the reader returns is reported, and then nothing else is printed.
 
 Only tested: that good declarations are accepted and repeated ones refused, that rows are held to the
-declared outcomes, that the reader returns all the faulty rows that it finds, and the messages.
+declared outcomes and to their header's number of columns, that the reader returns all the faulty rows
+and loops that it finds, and the messages.
 
 **Checking it.**
 - Each valid applicant whom no row covers is in exactly one gap, and nobody else is in any.
-- Each pair of rows that gives some valid applicant different outcomes is found, once.
-- Each example is a valid applicant who really has that problem.
-- A table passes exactly when it has no gap and no conflict. Otherwise the run prints only its
-  report, and classifies nobody.
-- The clauses chosen for a group's `Who:` line fit just the valid applicants in that group.
+- Giving way leaves nobody out: whoever matches a row has a row that applies to them.
+- Each pair of rows with different outcomes that both apply to some valid applicant is found, once.
+- Each example is a valid applicant who really has that problem, and a conflict's is the simplest.
+- A table passes exactly when every valid applicant has a row that applies, and all that apply agree.
+  Otherwise the run prints only its report, and classifies nobody.
+- The clauses chosen for a group's `Who:` line fit just the valid applicants in that group. The rows
+  chosen for `not matching` are just those described above, and leave just those who have the conflict.
+- The rows that are found never to apply are exactly those that apply to no valid applicant.
 
 Only tested: turning the findings into text, which includes printing each one, wording its clauses
-and its example, and the row to paste in. Also that examples are the simplest, that gaps are in
-order, and that no neighboring gaps are left unjoined.
+and its example, the order of the rows after `not matching`, the row to paste in, and the lines about
+rows that never apply. Also that a gap's example is the simplest, that gaps are in order, and that no
+neighboring gaps are left unjoined.
 
 **Classifying.**
 - In a file that's read, each row after the header that isn't blank is one applicant, with the name,
@@ -143,10 +192,12 @@ order, and that no neighboring gaps are left unjoined.
   that spans lines. A file is refused only for that, for its quoting, or for a missing or faulty header.
 - Each applicant gets one printed line, in the file's order, with their name and their own decision.
   Control characters other than tabs, and direction marks, are replaced, and nothing else is.
-- A valid applicant's line gives one outcome and cites exactly the rows that they match, all of which
-  have that outcome. An invalid applicant's says `NOT CLASSIFIED`.
+- A valid applicant's line gives one outcome and cites exactly the rows that apply, all of which have
+  that outcome. It sets aside exactly the other rows that they match, in table order. An invalid
+  applicant's says `NOT CLASSIFIED`.
 - The last line counts the valid applicants, and the run ends as a success just when that's everyone.
-- Reordering a table's rows changes neither whether it passes nor anyone's outcome.
+- Reordering a table's rows changes neither whether it passes, nor which rows apply to anyone, nor
+  anyone's outcome.
 
 The proof about joined lines finds rows by counting quotes, and takes the header to be the row with
 the file's first letter. That the CSV reader finds the same rows is only tested.
@@ -156,17 +207,22 @@ refuses a file, the reason after `NOT CLASSIFIED`, the exit code that each endin
 that can't be written.
 
 **Finishing.** Reading a file's text, checking, classifying and writing the reports are proved to
-end, and not to panic. That leaves out running out of memory, or of stack in the search for gaps,
-and it doesn't limit the time.
+end, and not to panic. That leaves out running out of memory, or of stack in the searches for
+gaps and examples, and it doesn't limit the time.
 
 The proofs take "valid" to mean `Group.has`, in src/groups.stet, applied to the declarations, and
-that definition is tested. They rely on Stet's libraries for what a line, a space and a CSV row are.
+take one step of giving way to mean `gives_way_directly`, in src/precedence.stet. Both definitions are
+tested. The proofs rely on Stet's libraries for what a line, a space and a CSV row are.
 No rule depends on a check at run time.
 
 The check doesn't try applicants one by one, so wide ranges cost nothing. A table of 8,000 rows takes
-about two seconds. But with dozens of requests, even a short table can be slow, whether it fails or
-passes:
+about two seconds, or five if each gives way to the next. Thirty rows on separate pairs of requests
+pass at once with a fallback. But with dozens of requests, even a short table can be slow, whether it
+fails or passes:
 - Rows on separate pairs of requests double the gaps with each row. 18 of them leave 262,144 gaps,
   which take half a minute and 1.4 GB to list.
 - Redundant rows such as `a, no b` and `no a, b` can double the search for each pair of requests. A
   table of 52 rows and 38 requests that's built that way takes 25 seconds to pass.
+- Finding the fewest requests for a conflict's example can be slow if its rows give way to many that
+  share requests. Each trio such as `no a, no b`, `no b, no c` and `no a, no c` doubles that search,
+  and 15 trios take three seconds.

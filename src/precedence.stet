@@ -4,7 +4,8 @@ part proofs/precedence
 import bitset { BitSet }
 import ./tables { Row }
 
-// Whether the row's own cell says that it gives way to the other.
+// Whether the row's own cell says that it gives way to the other. The claims take this as a
+// definition.
 pub fn gives_way_directly(row: Row, other: Row) -> Bool {
   match row.gives_way_to {
     :named(names) => names.has(other.name)

@@ -16,7 +16,8 @@ pub data Row {
   gives_way_to: GivesWayTo = :named(Set()),
 }
 
-// `everyone` has each applicant whose values the table declares.
+// `everyone` has each applicant whose values the table declares. For each row, `stronger` has the
+// positions of all the rows that it gives way to.
 pub type Table {
   pub readonly everyone: Group,
   pub readonly rows: List<Row>,
