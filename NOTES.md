@@ -1,7 +1,11 @@
 # Notes
 
 ## Open questions about the spec
-None.
+- **In a file that uses semicolons, which lines look like applicants?** The rule against stray quotes
+  (rule 12) cut a line at its commas, and the ticket on semicolons doesn't mention it. Here a line is cut
+  at the file's own separator, or two ditto marks could hide an applicant again. So a note with a line
+  such as `101, 102, 103, 104, 105` can get a file refused only if it uses commas, and one with
+  `101; 102; 103; 104; 105` only if it uses semicolons. Nobody is classified from a file that's refused.
 
 ## Rules that must always hold
 1. If my table leaves out any valid applicant, I'm told of a gap that includes them.
@@ -25,6 +29,8 @@ None.
 13. A row that spans lines is one applicant, cited by its first line, unless rule 12 refuses the file.
     That rule never refuses a file in which no row spans lines.
 14. Giving way leaves nobody out: whoever matches a row has a row that applies to them.
+15. A file whose header is accepted with commas is read with commas, whatever semicolons it has.
+16. An applicant's outcome doesn't depend on which separator their file uses.
 
 ## Other rules that a user would notice
 - Decided by the owner: an invalid applicant doesn't stop the others from being classified.
@@ -55,8 +61,11 @@ None.
 - Gaps are listed by year and then age, and don't depend on the order of the rows. They aren't always
   the fewest possible. Conflicts are listed by their later row, and matching rows in table order.
 - The file of applicants isn't opened unless the table passes.
-- Its column titles may be in any case, and its blank rows are skipped. Commas separate requests too,
-  inside a quoted cell.
+- Its column titles may be in any case, and its blank rows are skipped. Commas and semicolons both
+  separate requests, but the one that separates the file's columns does so only inside a quoted cell.
+- A file uses semicolons if its header is faulty or badly quoted with commas, and has at least one of the
+  four titles with semicolons. A header that's badly quoted with semicolons has no titles that way.
+- A row is blank by the file's own separator. So with semicolons, `,,,` is a row with one cell.
 - Two applicants may share a name, and are told apart by their lines. A blank name is invalid.
 - A control character or a direction mark in an applicant's cells is printed as `�`. Tabs are kept.
 - An applicant's row with the wrong number of cells spoils only that applicant. A faulty header or
