@@ -9,23 +9,24 @@ import ./table_file { LineMistake }
 pub data Entry { line: Int, name: Text, details: Details }
 pub type Details = readable(Applicant) | unreadable(Mistake)
 
-// The position of each column that's used, and how many columns there are.
-data Columns { name: Int, year: Int, age: Int, requests: Int, count: Int }
+// The position of each column that's used, how many columns there are, and what's between them.
+data Columns { name: Int, year: Int, age: Int, requests: Int, count: Int, separator: csv.Separator }
 
 // The numbers of the lines on which a row starts and ends.
 data RowLines { first: Int, last: Int }
 
 // The rows of a CSV text, apart from those that have only blank cells.
-spec fn filled_rows(text: [u8]) -> [[[u8]]] {
-  csv.table_of(text, ',').filter(row => any cell in row { meaning.trimmed(cell) != "" })
+spec fn filled_rows(text: [u8], separator: u8) -> [[[u8]]] {
+  csv.table_of(text, separator).filter(row => any cell in row { meaning.trimmed(cell) != "" })
 }
 
 spec fn is_column(header: [[u8]], at: Int, title: Str) -> Bool {
   header.get(at) is some(cell) and meaning.trimmed(cell).lower_ascii() == title
 }
 
-spec fn are_columns_of(columns: Columns, header: [[u8]]) -> Bool {
+spec fn are_columns_of(columns: Columns, header: [[u8]], separator: u8) -> Bool {
   columns.count == header.size
+    and columns.separator == separator
     and is_column(header, columns.name, "name")
     and is_column(header, columns.year, "year")
     and is_column(header, columns.age, "age")
@@ -77,7 +78,7 @@ spec fn is_whole_number(piece: [u8]) -> Bool {
 }
 
 spec fn is_like_applicant(line: Str, columns: Columns) -> Bool {
-  pieces = line.parts(',')
+  pieces = line.parts(columns.separator)
   pieces.size >= columns.count
     and (is_whole_number(pieces.get(columns.year) else "")
       or is_whole_number(pieces.get(columns.age) else ""))
@@ -124,10 +125,12 @@ spec fn is_row_on(lines: [Str], start: Int, end: Int) -> Bool {
     and (end == lines.size or not starts_in_cell(lines, end))
 }
 
+pub fn read(text: Str) -> List<Entry> { read_with(text, ',') }
+
 // A mistake in one applicant's cells spoils only that entry. Broken quoting fails the whole file,
 // since it's then unclear where anyone's row ends. So does a quote that may hide an applicant.
-pub fn read(text: Str) -> List<Entry> {
-  spec rows = filled_rows(csv.reader(text, ',').remaining())
+fn read_with(text: Str, separator: csv.Separator) -> List<Entry> {
+  spec rows = filled_rows(csv.reader(text, separator).remaining(), separator)
 
   claim terminates
   claim never panics
@@ -135,31 +138,32 @@ pub fn read(text: Str) -> List<Entry> {
   // Each row after the header gives one entry, with that row's own values.
   claim if succeeds {
     rows.size > 0 and any columns: Columns {
-      are_columns_of(columns, rows[0]) and are_entries_for(result, rows[1..], columns)
+      are_columns_of(columns, rows[0], separator) and are_entries_for(result, rows[1..], columns)
     }
   }
 
   // No applicant's line was taken for a part of someone else's row, or of the header.
   claim if succeeds {
     any columns: Columns {
-      are_columns_of(columns, rows[0]) and hides_nobody(text.lines(), text.lines().size, columns)
+      are_columns_of(columns, rows[0], separator)
+        and hides_nobody(text.lines(), text.lines().size, columns)
     }
   }
 
   // Apart from that, only broken quoting or a missing or faulty header refuses a file.
   claim if fails {
     next_row failed _ or rows.size == 0 or find_columns failed _ or any columns: Columns {
-      are_columns_of(columns, rows[0])
+      are_columns_of(columns, rows[0], separator)
         and not hides_nobody(text.lines(), text.lines().size, columns)
     }
   }
 
-  var reader = csv.reader(text, ',')
+  var reader = csv.reader(text, separator)
   if not next_row(edit reader) {
     fail LineMistake { line: 1, message: "the file has no header" }
   }
 
-  columns = find_columns(reader.row) catch e {
+  columns = find_columns(reader.row, separator) catch e {
     fail LineMistake { line: reader.line, message: e.message }
   }
 
@@ -168,9 +172,9 @@ pub fn read(text: Str) -> List<Entry> {
 
   // Reading stops once it has a joined row, so that the file's first fault is the one reported.
   while not (joined is some(row) and row.first <= reader.line) and next_row(edit reader) {
-    invariant reader.separator_byte() == ',' and not reader.is_exact()
+    invariant reader.separator_byte() == separator and not reader.is_exact()
     invariant entries.size < rows.size
-      and filled_rows(reader.remaining()) == rows[entries.size + 1..]
+      and filled_rows(reader.remaining(), separator) == rows[entries.size + 1..]
     invariant are_entries_for(entries, rows[1..entries.size + 1], columns)
     decreases rows.size - entries.size
 
@@ -259,7 +263,7 @@ fn looks_like_applicant(line: Str, columns: Columns) -> Bool {
   proved require 0 <= columns.year < columns.count and 0 <= columns.age < columns.count
   claim result == is_like_applicant(line, columns)
 
-  pieces = cells.split_trimmed(line, ',')
+  pieces = cells.split_trimmed(line, columns.separator)
   pieces.size >= columns.count
     and (is_digits(pieces[columns.year]) or is_digits(pieces[columns.age]))
 }
@@ -271,16 +275,19 @@ fn is_digits(text: Str) -> Bool {
 
 // Skips rows that have only blank cells, as a spreadsheet often leaves at the end.
 fn next_row(edit reader: csv.Reader) -> Bool {
-  proved require reader.separator_byte() == ',' and not reader.is_exact()
-  claim reader.separator_byte() == ',' and not reader.is_exact()
+  spec separator = (old reader).separator_byte()
+
+  proved require not reader.is_exact()
+  claim reader.separator_byte() == separator and not reader.is_exact()
   claim if succeeds {
-    filled_rows((old reader).remaining())
-      == if result { [reader.row] + filled_rows(reader.remaining()) } else { [] }
+    filled_rows((old reader).remaining(), separator)
+      == if result { [reader.row] + filled_rows(reader.remaining(), separator) } else { [] }
   }
 
   loop {
-    invariant reader.separator_byte() == ',' and not reader.is_exact()
-    invariant filled_rows(reader.remaining()) == filled_rows((old reader).remaining())
+    invariant reader.separator_byte() == separator and not reader.is_exact()
+    invariant filled_rows(reader.remaining(), separator)
+      == filled_rows((old reader).remaining(), separator)
 
     has_row = reader.next() catch e {
       fail LineMistake { line: e.line, message: "{e.kind.message()}" }
@@ -291,8 +298,8 @@ fn next_row(edit reader: csv.Reader) -> Bool {
   }
 }
 
-fn find_columns(header: [Text]) -> Columns {
-  claim if succeeds { are_columns_of(result, header) }
+fn find_columns(header: [Text], separator: csv.Separator) -> Columns {
+  claim if succeeds { are_columns_of(result, header, separator) }
 
   titles = header.map(title => unicode.trim(title).lower_ascii())
   Columns {
@@ -301,6 +308,7 @@ fn find_columns(header: [Text]) -> Columns {
     age: find_column(titles, "age"),
     requests: find_column(titles, "requests"),
     count: titles.size,
+    separator,
   }
 }
 

@@ -77,6 +77,11 @@ table Layout | titles: Str                    | count: Int | year: Int | age: In
   wide       | "name,notes,requests,age,year" | 5          | 4         | 3
 }
 
+table Style  | separator: csv.Separator | mark: Str | other: Str {
+  commas     | ','                      | ","       | ";"
+  semicolons | ';'                      | ";"       | ","
+}
+
 type Place = Int where 0 <= it <= 5
 
 // A line leaves off its last `missing` pieces. If its row spans lines, one piece has a quote.
@@ -85,7 +90,7 @@ data TypedRow { first: TypedLine, more: List<TypedLine>, follows_blank_line: Boo
 
 // Returns the line's text with these marks around one piece, and whether it looks like an
 // applicant.
-fn typed(line: TypedLine, marks: (Str, Str), layout: Layout) -> (Text, Bool) {
+fn typed(line: TypedLine, marks: (Str, Str), layout: Layout, style: Style) -> (Text, Bool) {
   size = 6 - line.missing
   var texts = List<Text>(), has_number = false
   for at, piece in line.pieces[..size] {
@@ -96,7 +101,7 @@ fn typed(line: TypedLine, marks: (Str, Str), layout: Layout) -> (Text, Bool) {
     }
   }
 
-  (texts.join(","), size >= layout.count and has_number)
+  (texts.join(style.mark), size >= layout.count and has_number)
 }
 
 // The first line of a row opens a cell, the last closes it, and any between have a doubled quote.
@@ -113,8 +118,10 @@ fn joined(first: Int, last: Int) -> LineMistake {
 // The line that each entry is cited by, or why the file is refused.
 type Reading = cited(List<Int>) | refused(LineMistake)
 
-fn reading_of(text: Str) -> Reading {
-  Reading.cited(read(text).map(found => found.line)) catch e { Reading.refused(e) }
+fn reading_of(text: Str, style: Style = :commas) -> Reading {
+  Reading.cited(read_with(text, style.separator).map(found => found.line)) catch e {
+    Reading.refused(e)
+  }
 }
 
 test "each row is one applicant, unless two of its lines look like applicants" (
@@ -123,13 +130,15 @@ test "each row is one applicant, unless two of its lines look like applicants" (
   is_crlf: Bool,
   has_last_ending: Bool,
 ) {
-  var lines: List<Text> = [layout.titles], starts = List<Int>(), refusal: LineMistake? = none
+  style = each(Style.all)
+  var lines: List<Text> = [layout.titles.replace(",", style.mark)]
+  var starts = List<Int>(), refusal: LineMistake? = none
   for row in rows {
     if row.follows_blank_line { lines.push("") }
     start = lines.size + 1
     var applicants = 0
     for at, line in [row.first] + row.more {
-      (text, is_applicant) = typed(line, marks_on(at, row.more.size + 1), layout)
+      (text, is_applicant) = typed(line, marks_on(at, row.more.size + 1), layout, style)
       lines.push(text)
       applicants += Int(is_applicant)
     }
@@ -139,22 +148,23 @@ test "each row is one applicant, unless two of its lines look like applicants" (
   }
 
   if has_last_ending { lines.push("") }
-  expect reading_of(lines.join(if is_crlf { "\r\n" } else { "\n" }))
+  expect reading_of(lines.join(if is_crlf { "\r\n" } else { "\n" }), style)
     == if refusal is some(mistake) { Reading.refused(mistake) } else { Reading.cited(starts) }
 }
 
 test "a title may span lines, unless one of them looks like an applicant" (title: List<TypedLine>) {
   above = each("", "\u{feff}", "\n , \n", "\"\n\",\n")
-  var text = "{above}name,year,age,\"notes\n", has_applicant = false
+  style = each(Style.all)
+  var text = "{above}name,year,age,\"notes\n".replace(",", style.mark), has_applicant = false
   for line in title {
-    (middle, is_applicant) = typed(line, ("", "\"\""), :noted)
+    (middle, is_applicant) = typed(line, ("", "\"\""), :noted, style)
     text.add("{middle}\n")
     if is_applicant { has_applicant = true }
   }
 
-  text.add("\",requests\n")
+  text.add("\"{style.mark}requests\n")
   (first, last) = (above.count("\n") + 1, text.count("\n"))
-  expect reading_of(text + "Ann,1,18,,\n")
+  expect reading_of(text + "Ann,1,18,,\n".replace(",", style.mark), style)
     == if has_applicant { Reading.refused(joined(first, last)) } else { Reading.cited([last + 1]) }
 }
 
@@ -185,4 +195,13 @@ test "a header on one line is read even if it looks like an applicant" {
 test "a blank piece or a quoted number isn't a whole number" {
   expect reading_of(header + "Ann,1,18,\"\n, ,,\"\n") == :cited([2])
   expect reading_of(header + "Ann,\"1\",\"18\",\"\nBo,2,19,\"\n") == :cited([2])
+}
+
+test "only the file's own separator can make a line look like an applicant" {
+  style = each(Style.all)
+  start = (header + "Ann,1,18,\"").replace(",", style.mark)
+  rooms = ["101", "102", "103", "104"]
+  (own, other) = (rooms.join(style.mark), rooms.join(style.other))
+  expect reading_of("{start}\n{own}\"", style) == :refused(joined(2, 3))
+  expect reading_of("{start}\n{other}\n{other}\"", style) == :cited([2])
 }
