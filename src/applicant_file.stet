@@ -125,7 +125,26 @@ spec fn is_row_on(lines: [Str], start: Int, end: Int) -> Bool {
     and (end == lines.size or not starts_in_cell(lines, end))
 }
 
-pub fn read(text: Str) -> List<Entry> { read_with(text, ',') }
+pub fn read(text: Str) -> List<Entry> { read_with(text, choose_separator(text)) }
+
+// Commas are tried first. One title is enough for semicolons, so that a header which lacks another
+// is refused by that title's name.
+fn choose_separator(text: Str) -> csv.Separator {
+  _ = find_columns(header_with(text, ','), ',') catch _ {
+    has_title =
+      titles_in(header_with(text, ';')).any(title => title is "name" | "year" | "age" | "requests")
+    if has_title { return ';' }
+  }
+
+  ','
+}
+
+// A header that's missing or badly quoted has no cells. `read_with` reports those faults.
+fn header_with(text: Str, separator: csv.Separator) -> List<Text> {
+  var reader = csv.reader(text, separator)
+  has_header = next_row(edit reader) catch _ { false }
+  if has_header { reader.row } else { [] }
+}
 
 // A mistake in one applicant's cells spoils only that entry. Broken quoting fails the whole file,
 // since it's then unclear where anyone's row ends. So does a quote that may hide an applicant.
@@ -301,7 +320,7 @@ fn next_row(edit reader: csv.Reader) -> Bool {
 fn find_columns(header: [Text], separator: csv.Separator) -> Columns {
   claim if succeeds { are_columns_of(result, header, separator) }
 
-  titles = header.map(title => unicode.trim(title).lower_ascii())
+  titles = titles_in(header)
   Columns {
     name: find_column(titles, "name"),
     year: find_column(titles, "year"),
@@ -310,6 +329,10 @@ fn find_columns(header: [Text], separator: csv.Separator) -> Columns {
     count: titles.size,
     separator,
   }
+}
+
+fn titles_in(header: [Text]) -> List<Text> {
+  header.map(title => unicode.trim(title).lower_ascii())
 }
 
 fn find_column(titles: [Text], wanted: Str) -> Int {

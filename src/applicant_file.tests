@@ -205,3 +205,48 @@ test "only the file's own separator can make a line look like an applicant" {
   expect reading_of("{start}\n{own}\"", style) == :refused(joined(2, 3))
   expect reading_of("{start}\n{other}\n{other}\"", style) == :cited([2])
 }
+
+test "one title is enough for semicolons, and the message names one that's missing or repeated" {
+  (titles, fault) = each(
+    ("Name;x", "no \"year\""),
+    ("x; year", "no \"name\""),
+    ("x;\"AGE\"", "no \"name\""),
+    ("name,year,x;requests", "no \"name\""),
+    ("name;year;age;requests,notes", "no \"requests\""),
+    ("name;year;age;Age;requests", "more than one \"age\""),
+  )
+
+  expect choose_separator(titles) == ';'
+  expect read(";;\n{titles}\n") fails LineMistake {
+    line: 2,
+    message: "the header has {fault} column",
+  }
+}
+
+test "a header with no title between semicolons is refused as one with commas" {
+  (text, message): (Str, Text) = each(
+    ("name,year,requests,a;b\n", "the header has no \"age\" column"),
+    ("name\tyear\tage\trequests\n", "the header has no \"name\" column"),
+    (";;;\n", "the header has no \"name\" column"),
+    (";;;\n{header}", "the header has no \"name\" column"),
+    ("\"a\";\"b\"\n", "there's text after a cell's closing quote"),
+    ("name;year;age;\"requests\n", "an unquoted cell contains a quote"),
+  )
+
+  expect read(text) fails LineMistake { line: 1, message }
+}
+
+test "the header decides for the whole file" {
+  expect mistake_in("Ann;1;18;") == "expected 4 cells, but found 1"
+  expect read("name;year;age;requests\n,,,\n") == [
+    Entry {
+      line: 2,
+      name: ",,,",
+      details: :unreadable(Mistake { message: "expected 4 cells, but found 1" }),
+    },
+  ]
+
+  // Broken quoting below the header doesn't change the separator.
+  expect read("name;year;age;requests\nAnn;1;18;\n\"Bo\",2,19,\n") fails LineMistake { line: 3, .. }
+  expect read("name,year,age,requests,x;name\nAnn;\"1\"\n") fails LineMistake { line: 2, .. }
+}
