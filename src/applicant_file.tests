@@ -77,9 +77,9 @@ table Layout | titles: Str                    | count: Int | year: Int | age: In
   wide       | "name,notes,requests,age,year" | 5          | 4         | 3
 }
 
-table Style  | separator: csv.Separator | mark: Str | other: Str {
-  commas     | ','                      | ","       | ";"
-  semicolons | ';'                      | ";"       | ","
+table Style  | mark: Str | other: Str {
+  commas     | ","       | ";"
+  semicolons | ";"       | ","
 }
 
 type Place = Int where 0 <= it <= 5
@@ -118,10 +118,8 @@ fn joined(first: Int, last: Int) -> LineMistake {
 // The line that each entry is cited by, or why the file is refused.
 type Reading = cited(List<Int>) | refused(LineMistake)
 
-fn reading_of(text: Str, style: Style = :commas) -> Reading {
-  Reading.cited(read_with(text, style.separator).map(found => found.line)) catch e {
-    Reading.refused(e)
-  }
+fn reading_of(text: Str) -> Reading {
+  Reading.cited(read(text).map(found => found.line)) catch e { Reading.refused(e) }
 }
 
 test "each row is one applicant, unless two of its lines look like applicants" (
@@ -148,7 +146,7 @@ test "each row is one applicant, unless two of its lines look like applicants" (
   }
 
   if has_last_ending { lines.push("") }
-  expect reading_of(lines.join(if is_crlf { "\r\n" } else { "\n" }), style)
+  expect reading_of(lines.join(if is_crlf { "\r\n" } else { "\n" }))
     == if refusal is some(mistake) { Reading.refused(mistake) } else { Reading.cited(starts) }
 }
 
@@ -164,7 +162,7 @@ test "a title may span lines, unless one of them looks like an applicant" (title
 
   text.add("\"{style.mark}requests\n")
   (first, last) = (above.count("\n") + 1, text.count("\n"))
-  expect reading_of(text + "Ann,1,18,,\n".replace(",", style.mark), style)
+  expect reading_of(text + "Ann,1,18,,\n".replace(",", style.mark))
     == if has_applicant { Reading.refused(joined(first, last)) } else { Reading.cited([last + 1]) }
 }
 
@@ -202,8 +200,8 @@ test "only the file's own separator can make a line look like an applicant" {
   start = (header + "Ann,1,18,\"").replace(",", style.mark)
   rooms = ["101", "102", "103", "104"]
   (own, other) = (rooms.join(style.mark), rooms.join(style.other))
-  expect reading_of("{start}\n{own}\"", style) == :refused(joined(2, 3))
-  expect reading_of("{start}\n{other}\n{other}\"", style) == :cited([2])
+  expect reading_of("{start}\n{own}\"") == :refused(joined(2, 3))
+  expect reading_of("{start}\n{other}\n{other}\"") == :cited([2])
 }
 
 test "one title is enough for semicolons, and the message names one that's missing or repeated" {
@@ -249,4 +247,54 @@ test "the header decides for the whole file" {
   // Broken quoting below the header doesn't change the separator.
   expect read("name;year;age;requests\nAnn;1;18;\n\"Bo\",2,19,\n") fails LineMistake { line: 3, .. }
   expect read("name,year,age,requests,x;name\nAnn;\"1\"\n") fails LineMistake { line: 2, .. }
+}
+
+// What a spreadsheet's cell may hold. Many of these need quotes with one separator and not the
+// other.
+table Cell  | text: Str {
+  number    | "18"
+  padded    | " 2 "
+  blank     | ""
+  decimal   | "18,5"
+  commas    | "Silva, Ana"
+  semis     | "lift; cat"
+  both      | ",a;b,"
+  comma     | ","
+  semicolon | ";"
+  quoted    | "said \"soon\""
+  title     | "name;age"
+}
+
+// A row may leave off its last cells.
+data SheetRow { cells: [Cell; 5], has_numbers: Bool, missing: Place? }
+
+test "a sheet gives the same entries whichever separator it's saved with" (
+  layout: Layout,
+  rows: List<SheetRow>,
+) {
+  var sheet: List<List<Text>> = [[" ", ""], layout.titles.split(',').map(title => "{title}")]
+  for row in rows {
+    var texts: List<Text> = row.cells[..layout.count].map(cell => "{cell.text}")
+    if row.has_numbers { (texts[layout.year], texts[layout.age]) = ("1", "18") }
+    if row.missing is some(count) { texts.truncate(max(layout.count - count, 1)) }
+    sheet.push(texts)
+  }
+
+  expect read(saved(sheet, ';')) == read(saved(sheet, ','))
+}
+
+fn saved(sheet: [List<Text>], separator: csv.Separator) -> Text {
+  var writer = csv.Writer.for_programs(separator)
+  for row in sheet { writer.write_row(row) }
+  writer.take_text()
+}
+
+test "a header that's good with commas is read with them, whatever its other titles are" (
+  before: List<Cell>,
+  after: List<Cell>,
+) {
+  above = each("", "\u{feff}", "\n,,\n")
+  titles: List<Text> = ["name", "year", "age", "requests"]
+  first_row = before.map(cell => "{cell.text}") + titles + after.map(cell => "{cell.text}")
+  expect choose_separator(above + saved([first_row], ',')) == ','
 }
