@@ -1,5 +1,6 @@
 // Reads a CSV file of applicants. Whether the table declares their values is left to `classify`.
 import csv
+import system
 import unicode
 import ./cells { Mistake }
 import ./groups { Applicant }
@@ -20,8 +21,46 @@ spec fn filled_rows(text: [u8], separator: u8) -> [[[u8]]] {
   csv.table_of(text, separator).filter(row => any cell in row { meaning.trimmed(cell) != "" })
 }
 
-spec fn is_column(header: [[u8]], at: Int, title: Str) -> Bool {
+spec fn is_titled(header: [[u8]], at: Int, title: Str) -> Bool {
   header.get(at) is some(cell) and meaning.trimmed(cell).lower_ascii() == title
+}
+
+// This column has the title, and no other does.
+spec fn is_column(header: [[u8]], at: Int, title: Str) -> Bool {
+  is_titled(header, at, title)
+    and every other in 0..header.size { other == at or not is_titled(header, other, title) }
+}
+
+// The first row that isn't blank. It has no cells if there's none, or if the quoting breaks first.
+spec fn header_of(text: [u8], separator: u8) -> [[u8]] {
+  decreases text.size
+
+  body = csv.skip_to_record(text, false)
+  if body == "" or not csv.is_record(body, separator, system.no_limit) { return [] }
+  row = csv.cells_of(body, separator)
+  if any cell in row { meaning.trimmed(cell) != "" } { return row }
+  header_of(csv.after_records(text, separator, false, 1), separator)
+}
+
+spec fn is_good_header(header: [[u8]]) -> Bool {
+  every title in ["name", "year", "age", "requests"] {
+    any at in 0..header.size { is_column(header, at, title) }
+  }
+}
+
+spec fn has_some_title(header: [[u8]]) -> Bool {
+  any title in ["name", "year", "age", "requests"] {
+    any at in 0..header.size { is_titled(header, at, title) }
+  }
+}
+
+spec fn separator_of(text: Str) -> csv.Separator {
+  body = csv.without_bom(text, true)
+  if not is_good_header(header_of(body, ',')) and has_some_title(header_of(body, ';')) {
+    ';'
+  } else {
+    ','
+  }
 }
 
 spec fn are_columns_of(columns: Columns, header: [[u8]], separator: u8) -> Bool {
@@ -71,6 +110,16 @@ spec fn is_entry_for(entry: Entry, row: [[u8]], columns: Columns) -> Bool {
 spec fn are_entries_for(entries: [Entry], rows: [[[u8]]], columns: Columns) -> Bool {
   entries.size == rows.size
     and every at, entry in entries { is_entry_for(entry, rows[at], columns) }
+}
+
+spec fn is_same_applicant(a: Entry, b: Entry) -> Bool {
+  a.name == b.name and match (a.details, b.details) {
+    (:readable(one), :readable(other)) => one.year == other.year
+      and one.age == other.age
+      and every name: Text { one.requests.has(name) == other.requests.has(name) }
+    (:unreadable(_), :unreadable(_)) => true
+    else => false
+  }
 }
 
 spec fn is_whole_number(piece: [u8]) -> Bool {
@@ -125,11 +174,37 @@ spec fn is_row_on(lines: [Str], start: Int, end: Int) -> Bool {
     and (end == lines.size or not starts_in_cell(lines, end))
 }
 
-pub fn read(text: Str) -> List<Entry> { read_with(text, choose_separator(text)) }
+pub fn read(text: Str) -> List<Entry> {
+  claim terminates
+  claim never panics
+
+  // The whole file is read with the separator that its header calls for.
+  claim if read_with(text, separator_of(text)) returns entries {
+    succeeds and identical(result, entries)
+  } else {
+    fails
+  }
+
+  // Semicolons never change the answer for a file that can be read with commas.
+  claim if read_with(text, ',') returns entries { succeeds and identical(result, entries) }
+
+  read_with(text, choose_separator(text))
+}
+
+// Two files that have the same cells give the same applicants, whichever separator each uses.
+pub proof fn separator_does_not_change_applicants(a: Str, b: Str) {
+  require filled_rows(csv.without_bom(a, true), separator_of(a))
+    == filled_rows(csv.without_bom(b, true), separator_of(b))
+  claim if read(a) returns first and read(b) returns second {
+    first.size == second.size and every at, entry in first { is_same_applicant(entry, second[at]) }
+  }
+}
 
 // Commas are tried first. One title is enough for semicolons, so that a header which lacks another
 // is refused by that title's name.
 fn choose_separator(text: Str) -> csv.Separator {
+  claim result == separator_of(text)
+
   _ = find_columns(header_with(text, ','), ',') catch _ {
     has_title =
       titles_in(header_with(text, ';')).any(title => title is "name" | "year" | "age" | "requests")
@@ -141,6 +216,8 @@ fn choose_separator(text: Str) -> csv.Separator {
 
 // A header that's missing or badly quoted has no cells. `read_with` reports those faults.
 fn header_with(text: Str, separator: csv.Separator) -> List<Text> {
+  claim result == header_of(csv.without_bom(text, true), separator)
+
   var reader = csv.reader(text, separator)
   has_header = next_row(edit reader) catch _ { false }
   if has_header { reader.row } else { [] }
@@ -159,6 +236,11 @@ fn read_with(text: Str, separator: csv.Separator) -> List<Entry> {
     rows.size > 0 and any columns: Columns {
       are_columns_of(columns, rows[0], separator) and are_entries_for(result, rows[1..], columns)
     }
+  }
+
+  // So a file that's read with commas is one for which they're chosen.
+  claim if succeeds {
+    is_good_header(header_of(csv.without_bom(text, true), separator))
   }
 
   // No applicant's line was taken for a part of someone else's row, or of the header.
@@ -191,7 +273,7 @@ fn read_with(text: Str, separator: csv.Separator) -> List<Entry> {
 
   // Reading stops once it has a joined row, so that the file's first fault is the one reported.
   while not (joined is some(row) and row.first <= reader.line) and next_row(edit reader) {
-    invariant reader.separator_byte() == separator and not reader.is_exact()
+    invariant reader.separator_byte() == separator and is_ready(reader)
     invariant entries.size < rows.size
       and filled_rows(reader.remaining(), separator) == rows[entries.size + 1..]
     invariant are_entries_for(entries, rows[1..entries.size + 1], columns)
@@ -292,19 +374,33 @@ fn is_digits(text: Str) -> Bool {
   not text.is_empty() and text.bytes.all(byte => byte.is_digit())
 }
 
+// The reader is set up as `csv.reader` leaves it, and has met no broken quoting.
+spec fn is_ready(reader: csv.Reader) -> Bool {
+  not reader.is_exact()
+    and reader.names.is_empty()
+    and reader.max_cells == system.no_limit
+    and not reader.has_failed()
+}
+
 // Skips rows that have only blank cells, as a spreadsheet often leaves at the end.
 fn next_row(edit reader: csv.Reader) -> Bool {
   spec separator = (old reader).separator_byte()
 
-  proved require not reader.is_exact()
+  proved require is_ready(reader)
   claim reader.separator_byte() == separator and not reader.is_exact()
   claim if succeeds {
-    filled_rows((old reader).remaining(), separator)
-      == if result { [reader.row] + filled_rows(reader.remaining(), separator) } else { [] }
+    is_ready(reader)
+      and filled_rows((old reader).remaining(), separator)
+        == if result { [reader.row] + filled_rows(reader.remaining(), separator) } else { [] }
   }
 
+  claim header_of((old reader).remaining(), separator)
+    == if succeeds and result { reader.row } else { [] }
+
   loop {
-    invariant reader.separator_byte() == separator and not reader.is_exact()
+    invariant reader.separator_byte() == separator and is_ready(reader)
+    invariant header_of(reader.remaining(), separator)
+      == header_of((old reader).remaining(), separator)
     invariant filled_rows(reader.remaining(), separator)
       == filled_rows((old reader).remaining(), separator)
 
@@ -318,6 +414,7 @@ fn next_row(edit reader: csv.Reader) -> Bool {
 }
 
 fn find_columns(header: [Text], separator: csv.Separator) -> Columns {
+  claim succeeds == is_good_header(header)
   claim if succeeds { are_columns_of(result, header, separator) }
 
   titles = titles_in(header)
@@ -332,10 +429,21 @@ fn find_columns(header: [Text], separator: csv.Separator) -> Columns {
 }
 
 fn titles_in(header: [Text]) -> List<Text> {
+  claim result.size == header.size
+  claim every at, cell in header { result[at] == meaning.trimmed(cell).lower_ascii() }
+
   header.map(title => unicode.trim(title).lower_ascii())
 }
 
 fn find_column(titles: [Text], wanted: Str) -> Int {
+  claim every at, title in titles {
+    (succeeds and result == at)
+      == (title == wanted
+        and every other in 0..titles.size { other == at or titles[other] != wanted })
+  }
+
+  claim if succeeds { 0 <= result < titles.size }
+
   if titles.count(title => title == wanted) > 1 {
     fail Mistake { message: "the header has more than one \"{wanted}\" column" }
   }
