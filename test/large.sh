@@ -28,6 +28,11 @@ grep -qxF 'P49999 (line 50001): a, by row r1952' out
 grep -qxF 'Classified 50,000 of 50,000 applicants.' out
 [ "$(grep -c '^P[0-9]* (line ' out)" = 50000 ]
 
+# The same file with semicolons gets the same listing.
+tr , ';' < applicants.csv > semicolons.csv
+"$PROGRAM" whole.table semicolons.csv > same
+cmp out same
+
 # One row is missing, and an extra one disagrees with a single other.
 make_table 1669 > faulty.table
 echo 'extra | 1 | 7 | q0, q1, q2, q3, q4, q5, q6 | a' >> faulty.table
@@ -53,12 +58,14 @@ grep -qxF 'P49999 (line 149999): a, by row r1952' out
 grep -qxF 'Classified 50,000 of 50,000 applicants.' out
 
 # The first and the last applicant have a ditto mark, and everyone else is between them.
-sed '2s/q0$/"/; $s/q.$/"/' applicants.csv > dittos.csv
-code=0
-"$PROGRAM" whole.table dittos.csv > out 2> err || code=$?
-[ "$code" = 2 ]
-[ ! -s out ]
-grep -qF 'dittos.csv, line 2: a quote joins the lines from here to line 50001,' err
+for file in applicants.csv semicolons.csv; do
+  sed '2s/q0$/"/; $s/q.$/"/' "$file" > dittos.csv
+  code=0
+  "$PROGRAM" whole.table dittos.csv > out 2> err || code=$?
+  [ "$code" = 2 ]
+  [ ! -s out ]
+  grep -qF 'dittos.csv, line 2: a quote joins the lines from here to line 50001,' err
+done
 
 # Each of $1 rows gives way to the next, and the last one to the row named $2.
 make_chain() {

@@ -30,6 +30,10 @@ expect_text out 'The table fails: 2 gaps and 1 conflict.'
 expect_exit 0 "$PROGRAM" exceptions.table applicants.csv
 expect_text out 'Chen Wei (line 4): Accessible hall, by row access; set aside: quiet, rest'
 
+expect_exit 0 "$PROGRAM" housing.table semicolons.csv
+expect_text out 'Silva, Ana (line 2): Main hall, by rows priority, young'
+expect_text out 'Classified 3 of 3 applicants.'
+
 echo 'Fay Young,1,15,' >> applicants.csv
 expect_exit 3 "$PROGRAM" housing.table applicants.csv
 expect_text out 'Classified 5 of 6 applicants.'
