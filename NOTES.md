@@ -63,8 +63,7 @@
 - The file of applicants isn't opened unless the table passes.
 - Its column titles may be in any case, and its blank rows are skipped. Commas and semicolons both
   separate requests, but the one that separates the file's columns does so only inside a quoted cell.
-- A file uses semicolons if its header is faulty or badly quoted with commas, and has at least one of the
-  four titles with semicolons. A header that's badly quoted with semicolons has no titles that way.
+- A header that's badly quoted with semicolons has no titles that way, so the file is judged with commas.
 - A row is blank by the file's own separator. So with semicolons, `,,,` is a row with one cell.
 - Two applicants may share a name, and are told apart by their lines. A blank name is invalid.
 - A control character or a direction mark in an applicant's cells is printed as `�`. Tabs are kept.

@@ -128,13 +128,28 @@ ignored. Separate requests with `;`, and leave the cell blank for none.
     Ana Silva,1,18,
     Chen Wei,3,22,step-free access; quiet room
 
+The columns may be separated by semicolons instead, as they are in examples/semicolons.csv:
+
+    name;year;age;requests
+    Silva, Ana;1;18;
+    Chen Wei;3;22;step-free access, quiet room
+    "Okafor; Ben";1;17;"quiet room; step-free access"
+
+There's no option to set. The header decides, for the whole file, and commas are tried first. If the
+header is faulty or badly quoted that way, but has at least one of the four titles when it's read with
+semicolons, the file uses semicolons. Any other file is read, or refused, as one with commas.
+
+With semicolons, a comma is an ordinary character in a name, a number or a title, so an age of `18,5`
+can't be read. Separate requests with commas, or with `;` inside a quoted cell. An unquoted `;` always
+starts a new cell. A row of blank cells, such as `;;;`, is skipped, above the header too.
+
 A quoted cell may span lines, as a note with paragraphs does. But two stray quotes, such as ditto
 marks, also join lines into one row, and would hide the applicants on them. So the whole file is
 refused if two or more lines of one row look like applicants, or if the header spans lines and any of
 them does. That goes for every column, used or ignored, and for a row that would be invalid anyway.
 
-A line *looks like an applicant* if, when it's cut at every comma with quotes taken as ordinary
-characters, both of these are true:
+A line *looks like an applicant* if, when it's cut at every comma (or every semicolon, in a file that
+uses those) with quotes taken as ordinary characters, both of these are true:
 - It has at least as many pieces as the header has columns.
 - The piece in the year's place, or the one in the age's, is a whole number. Spaces around it don't
   matter, and the table needn't declare it.
@@ -144,8 +159,8 @@ Nobody is classified, the exit code is 2, and the message says where the first s
     eligibility: a.csv, line 3: a quote joins the lines from here to line 4, which may hide an applicant
 
 The rule can be wrong either way. A real note with a line that looks like an applicant, such as
-`101, 102, 103, 104, 105`, can get the file refused. And a swallowed line that doesn't look like one,
-say because it's a cell short, can still go unnoticed.
+`101, 102, 103, 104, 105` in a file with commas, can get the file refused. And a swallowed line that
+doesn't look like one, say because it's a cell short, can still go unnoticed.
 
 ## What's proved and what's tested
 
@@ -186,6 +201,10 @@ rows that never apply. Also that a gap's example is the simplest, that gaps are 
 neighboring gaps are left unjoined.
 
 **Classifying.**
+- A header is accepted just when it has each of the four titles once. The separator is chosen as
+  described above, so a file whose header is accepted with commas is read with commas.
+- If two files are both read, and have the same cells by their own separators, they give the same
+  applicants, with the same names, years, ages and requests.
 - In a file that's read, each row after the header that isn't blank is one applicant, with the name,
   year, age and requests in that row. If those can't be read, the applicant is invalid.
 - In a file that's read, no two lines that look like applicants are in one row, and none is in a header
@@ -202,9 +221,9 @@ neighboring gaps are left unjoined.
 The proof about joined lines finds rows by counting quotes, and takes the header to be the row with
 the file's first letter. That the CSV reader finds the same rows is only tested.
 
-Also only tested: which headers and quoting are accepted, applicants' line numbers, the message that
-refuses a file, the reason after `NOT CLASSIFIED`, the exit code that each ending is given, and output
-that can't be written.
+Also only tested: that a sheet which is saved both ways is read both ways, which quoting is accepted
+below the header, applicants' line numbers, the message that refuses a file, the reason after
+`NOT CLASSIFIED`, the exit code that each ending is given, and output that can't be written.
 
 **Finishing.** Reading a file's text, checking, classifying and writing the reports are proved to
 end, and not to panic. That leaves out running out of memory, or of stack in the searches for
