@@ -159,30 +159,33 @@ Nobody is classified, the exit code is 2, and the message says where the first s
     eligibility: a.csv, line 3: a quote joins the lines from here to line 4, which may hide an applicant
 
 The rule can be wrong either way. A real note with a line that looks like an applicant, such as
-`101, 102, 103, 104, 105` in a file with commas, can get the file refused. And a swallowed line that
-doesn't look like one, say because it's a cell short, can still go unnoticed.
+`101, 102, 103, 104, 105` in a file with commas, can get the file refused. And stray quotes go
+unnoticed if only one of the lines that they join looks like an applicant. The other may be a cell
+short, or have a quoted name with commas. Then one applicant gets no line, and another may be judged on
+their year or age.
 
 ## What's proved and what's tested
 
 Each part says what's **proved**, for all inputs, and then what's **only tested**. Most tests compare
 the program with a model that tries every applicant in a small world.
 
-**Reading a table.** src/meaning.stet defines what its text means, apart from the code that reads it.
-- A table that's read has the years, ages and requests that its file declares, and one row for each
-  line below the header that isn't blank or a comment.
-- A comment that's skipped has no line break of any kind inside it, so it can't hide a row.
-- Each row has the name and outcome on its line, and matches just the valid applicants who meet its
-  conditions, with numbers, ranges, open ends, sets, `*` and `no` meaning what they do above. It
-  names just the rows in its sixth cell, and is a fallback just if that cell is `*`.
-- Given the declarations and the number of columns, the faulty rows are exactly those that are
-  malformed, repeat a name, or name themselves, a fallback or a row that doesn't exist.
-- A table that's read has no loop, and the rows that are found on loops are exactly those that give way
-  to themselves.
-- Each mistake that the reader returns is reported, and then nothing else is printed.
+The proofs about reading cover files that the program accepts. **That it accepts every well-written
+table and file of applicants is only tested.**
 
-Only tested: that good declarations are accepted and repeated ones refused, that rows are held to the
-declared outcomes and to their header's number of columns, that the reader returns all the faulty rows
-and loops that it finds, and the messages.
+**Reading a table.**
+- The table has the years, ages and requests that its file declares, and one row for each line below
+  the header that isn't blank or a comment.
+- A comment that's skipped has no line break of any kind inside it, so it can't hide a row.
+- Each row has the name, the outcome and the `gives way to` cell that are written on its line.
+- Each row matches just the valid applicants who meet its conditions, as they're described above.
+- A row is found faulty exactly when it's malformed, repeats a name, or names itself, a fallback or a
+  row that doesn't exist.
+- A table with a loop is never accepted. A row is found on a loop exactly when it's on one.
+- Each mistake that refuses a table is printed, and nothing else is.
+
+Only tested: that a repeated declaration is refused, that rows are held to the declared outcomes and to
+their header's number of columns, that the refusal includes every faulty row or loop that was found,
+and the messages.
 
 **Checking it.**
 - Each valid applicant whom no row covers is in exactly one gap, and nobody else is in any.
@@ -191,26 +194,33 @@ and loops that it finds, and the messages.
 - Each example is a valid applicant who really has that problem, and a conflict's is the simplest.
 - A table passes exactly when every valid applicant has a row that applies, and all that apply agree.
   Otherwise the run prints only its report, and classifies nobody.
-- The clauses chosen for a group's `Who:` line fit just the valid applicants in that group. The rows
-  chosen for `not matching` are just those described above, and leave just those who have the conflict.
+- The conditions chosen for a `Who:` line, with any rows after `not matching`, fit just the valid
+  applicants who have that problem.
 - The rows that are found never to apply are exactly those that apply to no valid applicant.
 
-Only tested: turning the findings into text, which includes printing each one, wording its clauses
-and its example, the order of the rows after `not matching`, the row to paste in, and the lines about
-rows that never apply. Also that a gap's example is the simplest, that gaps are in order, and that no
-neighboring gaps are left unjoined.
+Only tested: the printed report. That includes showing every finding, the wording of `Who:` lines and
+examples, the row to paste in, and the lines about rows that never apply. Also that a gap's example is
+the simplest, that gaps and the rows after `not matching` are in order, and that neighboring gaps are
+joined.
+
+**Reading the applicants.**
+- The header has each of the four titles once. The separator is chosen as described above, so a header
+  that's good with commas always means commas.
+- Each row after the header that isn't blank is one applicant, with the name, year, age and requests in
+  that row. If those can't be read, the applicant is invalid.
+- Two files with the same cells give the same applicants, whichever separator each uses.
+- No two lines that look like applicants are in one row, and none is in a header that spans lines. This
+  rule refuses no other file. It doesn't catch every stray quote, so an applicant can still be lost, as
+  described above.
+
+The proof of that last rule finds rows by counting quotes. That the file is really read as those rows
+is only tested. So are applicants' line numbers, which quoting is accepted below the header, and the
+message that refuses a file.
 
 **Classifying.**
-- A header is accepted just when it has each of the four titles once. The separator is chosen as
-  described above, so a file whose header is accepted with commas is read with commas.
-- If two files are both read, and have the same cells by their own separators, they give the same
-  applicants, with the same names, years, ages and requests.
-- In a file that's read, each row after the header that isn't blank is one applicant, with the name,
-  year, age and requests in that row. If those can't be read, the applicant is invalid.
-- In a file that's read, no two lines that look like applicants are in one row, and none is in a header
-  that spans lines. A file is refused only for that, for its quoting, or for a missing or faulty header.
-- Each applicant gets one printed line, in the file's order, with their name and their own decision.
-  Control characters other than tabs, and direction marks, are replaced, and nothing else is.
+- Each applicant who was read gets one line, in the file's order, with their name and their own
+  decision. Line breaks, direction marks and control characters other than tabs are replaced, and
+  nothing else is.
 - A valid applicant's line gives one outcome and cites exactly the rows that apply, all of which have
   that outcome. It sets aside exactly the other rows that they match, in table order. An invalid
   applicant's says `NOT CLASSIFIED`.
@@ -218,21 +228,19 @@ neighboring gaps are left unjoined.
 - Reordering a table's rows changes neither whether it passes, nor which rows apply to anyone, nor
   anyone's outcome.
 
-The proof about joined lines finds rows by counting quotes, and takes the header to be the row with
-the file's first letter. That the CSV reader finds the same rows is only tested.
-
-Also only tested: that a sheet which is saved both ways is read both ways, which quoting is accepted
-below the header, applicants' line numbers, the message that refuses a file, the reason after
-`NOT CLASSIFIED`, the exit code that each ending is given, and output that can't be written.
+Only tested: the reason after `NOT CLASSIFIED`, the exit code that each ending is given, and output
+that can't be written.
 
 **Finishing.** Reading a file's text, checking, classifying and writing the reports are proved to
-end, and not to panic. That leaves out running out of memory, or of stack in the searches for
-gaps and examples, and it doesn't limit the time.
+end without a crash. They may still be slow, or run out of memory, and the searches for gaps and
+examples may run out of stack.
 
-The proofs take "valid" to mean `Group.has`, in src/groups.stet, applied to the declarations, and
-take one step of giving way to mean `gives_way_directly`, in src/precedence.stet. Both definitions are
-tested. The proofs rely on Stet's libraries for what a line, a space and a CSV row are.
-No rule depends on a check at run time.
+**What the proofs rest on.** src/meaning.stet defines what a table's text means, apart from the code
+that reads it. `Group.has`, in src/groups.stet, defines who's valid, and `gives_way_directly`, in
+src/precedence.stet, defines one step of giving way. Those two are tested. Stet's libraries define a
+line, a space and a CSV row. No rule depends on a check at run time.
+
+## How long it takes
 
 The check doesn't try applicants one by one, so wide ranges cost nothing. A table of 8,000 rows takes
 about two seconds, or five if each gives way to the next. Thirty rows on separate pairs of requests
