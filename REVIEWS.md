@@ -58,3 +58,58 @@ Worst first. Cases 1 to 3 use examples/housing.table.
    pairs of requests, with no fallback, list 1,048,576 gaps in 160 s and 6 GB. README.md warns of this,
    as you decided. Very many requests are slow even with a single gap: with one row for each, 100 take
    no time, 1,000 take 11 s, and 3,000 were stopped after 100 s.
+
+## 2027-01-06, second review, at 81dda1f
+
+**No bug found.** This review looked where the one above didn't. Cases 1 to 5 are still open, and
+cases 6 to 10 also follow the rules as they're written.
+
+### What was tried
+- About 220,000 damaged tables, against a separate reader written from README.md and NOTES.md.
+  Characters were added or dropped, and lines were moved, repeated or cut off. The program refused
+  just the same tables, and named just the same lines, including those on loops.
+- About 190,000 sheets, most of them damaged, against a separate CSV reader. They had either separator,
+  mixed line endings, blank rows, and names, titles and notes that span lines. The refusals, outcomes,
+  line numbers and exit codes all agreed, as did the first and last lines of each joined row.
+- Persian, Hebrew and Chinese names, invisible characters, accents in two forms, and other scripts' digits.
+- Odd command lines and file names, the program's output fed back to it, one file inside another, and
+  a file replaced during the check. Also a slow reader of either output, a limit on the output's size,
+  and being interrupted. No run lost output and ended with 0.
+- 1,200 random tables of up to 30 requests and about 120 rows, with chains, tiers and fallbacks. All
+  but 19 took under a second, and the slowest took 6 s. README.md's times for 8,000 rows and for
+  15 trios hold. 20 trios took 164 s.
+
+### For the owner to decide
+Worst first. Cases 6 and 7 give an outcome that nobody meant, with exit code 0.
+
+6. **A row that's "commented out" with `#` still applies.** Only `//` starts a comment, and a name may
+   have a `#`. Change the `quiet` row of examples/exceptions.table to
+
+       # quiet  | *    | *   | quiet room       | Quiet house     | access
+
+   The table passes, and examples/applicants.csv gets `Eli Cohen (line 6): Quiet house, by row # quiet`.
+   With `//`, Eli gets `Waiting list`. Should a row whose name starts with `# ` be refused?
+
+7. **A file that's cut short can lose someone's requests.** Take the first 80 bytes of
+   examples/applicants.csv, which end in `Chen Wei,3,22,`. By examples/housing.table, Chen gets
+   `Waiting list`, not `Accessible hall`, and the two applicants below are gone. The only sign is that
+   the last line has no line ending, which CSV allows. Should that get a warning?
+
+8. **Someone who's in the file twice can get two outcomes.** With `Chen Wei,3,22,` and a corrected
+   `Chen Wei,3,22,step-free access` below it, examples/housing.table gives `Waiting list` and then
+   `Accessible hall`, counts two applicants, and ends with 0. NOTES.md lets two applicants share a
+   name. Should the listing point out a name that's repeated?
+
+9. **The order in which requests are declared can turn an instant check into minutes.** Take 25 needs,
+   each with its own supporting letter. Each need has two rows, `need1, letter1` and
+   `need1, no letter1`, and each of those 50 rows gives way to the one above. A last row has `no` for
+   every need. If `requests:` lists the needs first, the table passes in under 0.01 s. If it lists the
+   letters first, it passes in 261 s (7 s with 20 needs, and 0.4 s with 16). README.md warns that
+   dozens of requests can be slow, as you decided, but no row here is redundant, and it doesn't say
+   that the order matters. Should it?
+
+10. **A reason can look as if it contradicts itself.** A request with a no-break space, as pasted from
+    a web form, gets `NOT CLASSIFIED: the request "quiet room" isn't declared (the table has step-free
+    access, quiet room)`. So does one with a zero-width space, and `café` fares the same if its accent
+    is stored another way. The exit code is 3, and nobody gets a wrong outcome. Should the reason
+    show the character that differs?
