@@ -705,3 +705,56 @@ test "two ditto marks don't join two applicants in a file with semicolons" with 
   file = "name;school;year;age;requests\nAna;Hill High;1;18;\nBen;\";1;17;\nChen;\";2;21;\n"
   expect_run_on(file, joined_lines(3, 4))
 }
+
+const by_request = """
+  year: 1..4
+  age: 16..99
+  requests: step-free access, quiet room
+  outcomes: Accessible hall, Quiet house, Waiting list
+  row | year | age | requests | outcome | gives way to
+  access | * | * | step-free access | Accessible hall
+  quiet | * | * | quiet room | Quiet house | access
+  rest | * | * | * | Waiting list | *
+  """
+
+test "a request that spills into the notes isn't lost" with scenarios {
+  file = """
+    name,year,age,requests,notes
+    Bo,1,18,quiet room, step-free access
+    Cy,1,18,"quiet room, step-free access",step-free access
+    Di,2,19,quiet room,had step-free access last year
+    Ed,2,19,,"quiet room"
+    Fay,5,19,quiet room,step-free access
+    Gus,1,18,quiet room,step-free access,late
+
+    """
+  stdout = """
+    The table passes: 3 rows, no gaps and no conflicts.
+    Bo (line 2): NOT CLASSIFIED: the request "step-free access" is outside the requests column
+    Cy (line 3): Accessible hall, by row access; set aside: quiet, rest
+    Di (line 4): Quiet house, by row quiet; set aside: rest
+    Ed (line 5): NOT CLASSIFIED: the request "quiet room" is outside the requests column
+    Fay (line 6): NOT CLASSIFIED: year 5 isn't declared (the table has 1..4)
+    Gus (line 7): NOT CLASSIFIED: expected 5 cells, but found 6
+    Classified 2 of 6 applicants.
+
+    """
+  expect_run_on(file, CommandResult { exit_code: 3, stdout }, by_request)
+}
+
+test "a request that spills past a semicolon into an untitled column isn't lost" with scenarios {
+  file = """
+    last year;name;year;age;requests;
+    ;Bo;1;18;quiet room;step-free access
+    quiet room;Cy;2;19;;
+
+    """
+  stdout = """
+    The table passes: 3 rows, no gaps and no conflicts.
+    Bo (line 2): NOT CLASSIFIED: the request "step-free access" is outside the requests column
+    Cy (line 3): Waiting list, by row rest
+    Classified 1 of 2 applicants.
+
+    """
+  expect_run_on(file, CommandResult { exit_code: 3, stdout }, by_request)
+}
