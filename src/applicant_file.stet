@@ -122,6 +122,19 @@ spec fn is_same_applicant(a: Entry, b: Entry) -> Bool {
   }
 }
 
+// For the file's applicant at this position, the request stands alone in an ignored cell just after
+// the requests cell, which lacks it.
+pub spec fn has_spilled(text: Str, at: Int, request: Text) -> Bool {
+  rows = filled_rows(csv.without_bom(text, true), separator_of(text))
+  0 <= at < rows.size - 1 and any column in 0..rows[0].size - 1 {
+    is_titled(rows[0], column, "requests")
+      and (every title in ["name", "year", "age"] { not is_titled(rows[0], column + 1, title) })
+      and cell_at(rows[at + 1], column + 1) == request
+      and rows[at + 1].get(column) is some(cell)
+      and not is_listed(request, cell.parts(';'))
+  }
+}
+
 spec fn is_whole_number(piece: [u8]) -> Bool {
   meaning.trimmed(piece) != "" and every byte in meaning.trimmed(piece).bytes { '0' <= byte <= '9' }
 }

@@ -153,6 +153,19 @@ pub fn classified(checked: Checked, entries: [Entry]) -> Listing {
   Listing { lines, unclassified }
 }
 
+// Nobody is classified while a declared request of theirs is in the cell after their requests.
+pub proof fn no_spilled_request_is_lost(checked: Checked, text: Str, request: Text) {
+  require checked.table.everyone.allowed.has(request)
+  claim if applicant_file.read(text) returns entries {
+    every at, entry in entries {
+      if applicant_file.has_spilled(text, at, request)
+          and answer_for(checked, entry) returns answer {
+        not answer.is_classified
+      }
+    }
+  }
+}
+
 fn line_for(entry: Entry, answer: Str) -> Text {
   spec who = if entry.name == "" { "Someone" } else { entry.name }
   claim result == printable("{who} (line {entry.line}): {answer}") + "\n"
