@@ -31,6 +31,8 @@
 14. Giving way leaves nobody out: whoever matches a row has a row that applies to them.
 15. A file whose header is accepted with commas is read with commas, whatever semicolons it has.
 16. An applicant's outcome doesn't depend on which separator their file uses.
+17. Nobody is classified while a declared request that their requests cell lacks stands alone in the
+    ignored cell after it.
 
 ## Other rules that a user would notice
 - Decided by the owner: an invalid applicant doesn't stop the others from being classified.

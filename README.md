@@ -143,6 +143,16 @@ With semicolons, a comma is an ordinary character in a name, a number or a title
 can't be read. Separate requests with commas, or with `;` inside a quoted cell. An unquoted `;` always
 starts a new cell. A row of blank cells, such as `;;;`, is skipped, above the header too.
 
+An unquoted separator between two requests can spill the second into the next cell. So if the column
+just after `requests` is an ignored one, even an untitled one, the applicant's cell there is looked at,
+without the spaces around it. If it's exactly a declared request that their requests cell lacks, they're
+invalid. Any other reason comes first.
+
+    Bo (line 2): NOT CLASSIFIED: the request "step-free access" is outside the requests column
+
+This can stop a real note that's just a request's name. It misses a request that's misspelled, or one
+that's further along the row.
+
 A quoted cell may span lines, as a note with paragraphs does. But two stray quotes, such as ditto
 marks, also join lines into one row, and would hide the applicants on them. So the whole file is
 refused if two or more lines of one row look like applicants, or if the header spans lines and any of
@@ -224,6 +234,8 @@ message that refuses a file.
 - A valid applicant's line gives one outcome and cites exactly the rows that apply, all of which have
   that outcome. It sets aside exactly the other rows that they match, in table order. An invalid
   applicant's says `NOT CLASSIFIED`.
+- Nobody is classified while a declared request that their requests cell lacks stands alone in the
+  ignored cell after it.
 - The last line counts the valid applicants, and the run ends as a success just when that's everyone.
 - Reordering a table's rows changes neither whether it passes, nor which rows apply to anyone, nor
   anyone's outcome.

@@ -7,7 +7,9 @@ import ./groups { Applicant }
 import ./meaning
 import ./table_file { LineMistake }
 
-pub data Entry { line: Int, name: Text, details: Details }
+// `after_requests` is the cell just after the requests, if that column is an ignored one. An
+// unquoted separator can spill a request into it.
+pub data Entry { line: Int, name: Text, details: Details, after_requests: Text? = none }
 pub type Details = readable(Applicant) | unreadable(Mistake)
 
 // The position of each column that's used, how many columns there are, and what's between them.
@@ -101,10 +103,20 @@ spec fn is_item(name: Text, items: [[u8]]) -> Bool {
 }
 
 spec fn is_entry_for(entry: Entry, row: [[u8]], columns: Columns) -> Bool {
-  entry.name == cell_at(row, columns.name) and match entry.details {
-    :readable(applicant) => is_readable(row, columns) and is_applicant_in(applicant, row, columns)
-    :unreadable(_) => not is_readable(row, columns)
-  }
+  next = columns.requests + 1
+  entry.name == cell_at(row, columns.name)
+    and (if next < row.size
+        and next != columns.name
+        and next != columns.year
+        and next != columns.age {
+          entry.after_requests is some(cell) and cell == cell_at(row, next)
+        } else {
+          entry.after_requests is none
+        })
+    and match entry.details {
+      :readable(applicant) => is_readable(row, columns) and is_applicant_in(applicant, row, columns)
+      :unreadable(_) => not is_readable(row, columns)
+    }
 }
 
 spec fn are_entries_for(entries: [Entry], rows: [[[u8]]], columns: Columns) -> Bool {
@@ -113,7 +125,7 @@ spec fn are_entries_for(entries: [Entry], rows: [[[u8]]], columns: Columns) -> B
 }
 
 spec fn is_same_applicant(a: Entry, b: Entry) -> Bool {
-  a.name == b.name and match (a.details, b.details) {
+  a.name == b.name and a.after_requests == b.after_requests and match (a.details, b.details) {
     (:readable(one), :readable(other)) => one.year == other.year
       and one.age == other.age
       and every name: Text { one.requests.has(name) == other.requests.has(name) }
@@ -297,7 +309,8 @@ fn read_with(text: Str, separator: csv.Separator) -> List<Entry> {
     }
 
     name = unicode.trim(reader.row.get(columns.name) else "")
-    entries.push(Entry { line: reader.line, name, details })
+    after_requests = read_after_requests(reader.row, columns)
+    entries.push(Entry { line: reader.line, name, details, after_requests })
   }
 
   if joined is some(row) {
@@ -505,6 +518,14 @@ fn read_requests(cell: Str) -> Set<Text> {
   }
 
   requests
+}
+
+fn read_after_requests(row: [Text], columns: Columns) -> Text? {
+  proved require 0 <= columns.requests < columns.count
+
+  next = columns.requests + 1
+  if [columns.name, columns.year, columns.age].has(next) { return none }
+  unicode.trim(try row.get(next))
 }
 
 fn read_number(cell: Str, attribute: Str) -> Int {

@@ -758,3 +758,19 @@ test "a request that spills past a semicolon into an untitled column isn't lost"
     """
   expect_run_on(file, CommandResult { exit_code: 3, stdout }, by_request)
 }
+
+test "only the ignored cell just after the requests can hold a spilled one" with scenarios {
+  spilled = "NOT CLASSIFIED: the request \"quiet room\" is outside the requests column"
+  (file, line): (Str, Text) = each(
+    ("requests,notes,name,year,age\n,\u{a0}quiet room\t,Bo,1,18", "Bo (line 2): {spilled}"),
+    ("name,year,age,requests,notes\nBo,1,18,,Quiet room", "Bo (line 2): Waiting list, by row rest"),
+    ("name,year,age,requests,a,b\nBo,1,18,,,quiet room", "Bo (line 2): Waiting list, by row rest"),
+    ("year,age,requests,name\n1,18,,quiet room", "quiet room (line 2): Waiting list, by row rest"),
+  )
+
+  with_tool(() => {
+    write_file("t.table", by_request)
+    write_file("a.csv", file.replace(",", each(",", ";")))
+    expect run_command("t.table a.csv").stdout.lines()[1] == line
+  })
+}

@@ -119,7 +119,11 @@ fn shown_request(name: Text) -> Text {
 pub data Listing { lines: List<Text>, unclassified: Int }
 
 pub spec fn is_valid_entry(entry: Entry, table: Table) -> Bool {
-  entry.details is :readable(applicant) and table.is_valid(applicant)
+  entry.details is :readable(applicant)
+    and table.is_valid(applicant)
+    and if entry.after_requests is some(cell) and table.everyone.allowed.has(cell) {
+      applicant.requests.has(cell)
+    }
 }
 
 // Everyone in the file gets a line, so that nobody is overlooked for being invalid.
@@ -232,8 +236,17 @@ fn answer_for(checked: Checked, entry: Entry) -> Answer {
 fn decide(checked: Checked, entry: Entry) -> Decision {
   match entry.details {
     :unreadable(mistake) => fail mistake
-    :readable(applicant) =>
-      checked.classify(applicant) else fail why_invalid(applicant, checked.table.everyone)
+    :readable(applicant) => {
+      everyone = checked.table.everyone
+      decision = checked.classify(applicant) else fail why_invalid(applicant, everyone)
+      if entry.after_requests is some(cell)
+          and everyone.allowed.has(cell)
+          and not applicant.requests.has(cell) {
+        fail Mistake { message: "the request \"{cell}\" is outside the requests column" }
+      }
+
+      decision
+    }
   }
 }
 
