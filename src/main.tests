@@ -774,3 +774,11 @@ test "only the ignored cell just after the requests can hold a spilled one" with
     expect run_command("t.table a.csv").stdout.lines()[1] == line
   })
 }
+
+test "a row that's commented out with # refuses the table" with scenarios {
+  stderr =
+    "eligibility: t.table, line 7: a row's name can't start with #: a comment starts with //\n"
+  table = by_request.replace("quiet |", "  #quiet |")
+  file = "name,year,age,requests\nEli,2,19,quiet room\n"
+  expect_run_on(file, CommandResult { exit_code: 2, stderr }, table)
+}
