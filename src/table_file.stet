@@ -52,6 +52,13 @@ pub fn read(text: Str) -> Table {
   claim never panics
   claim if succeeds { is_table_on(result, meaningful_lines(text)) }
 
+  // Only rows give outcomes, and none comes from a line that starts with #.
+  claim if succeeds {
+    every row in result.rows {
+      text.lines().get(row.line - 1) is some(whole) and not unicode.trim(whole).starts_with("#")
+    }
+  }
+
   lines = meaningful_lines(text)
   var draft = Draft {}
   for at, line in lines {
