@@ -33,6 +33,7 @@
 16. An applicant's outcome doesn't depend on which separator their file uses.
 17. Nobody is classified while a declared request that their requests cell lacks stands alone in the
     ignored cell after it.
+18. No line of a table that starts with `#` gives anyone an outcome.
 
 ## Other rules that a user would notice
 - Decided by the owner: an invalid applicant doesn't stop the others from being classified.

@@ -70,6 +70,9 @@ own name. A line that starts with `//` is a comment. An applicant matches a row 
 conditions. The order of the rows doesn't matter, and rows may overlap if they agree, as `priority`
 and `young` do.
 
+`#` doesn't start a comment. A row whose name starts with it is faulty, and anywhere else it's an
+ordinary character.
+
 | Condition | Meaning |
 |-|-|
 | `*` | any value |
@@ -186,6 +189,7 @@ table and file of applicants is only tested.**
 - The table has the years, ages and requests that its file declares, and one row for each line below
   the header that isn't blank or a comment.
 - A comment that's skipped has no line break of any kind inside it, so it can't hide a row.
+- No row comes from a line that starts with `#`.
 - Each row has the name, the outcome and the `gives way to` cell that are written on its line.
 - Each row matches just the valid applicants who meet its conditions, as they're described above.
 - A row is found faulty exactly when it's malformed, repeats a name, or names itself, a fallback or a

@@ -137,7 +137,8 @@ pub spec fn has_stray_text(line: Str) -> Bool {
 }
 
 pub spec fn is_row(line: Str, everyone: Group, outcomes: Set<Text>, columns: Int) -> Bool {
-  not has_stray_text(line)
+  not line.starts_with("#")
+    and not has_stray_text(line)
     and pieces(line, '|').size <= columns
     and pieces(line, '|') is [name, years, ages, requests, outcome, ..]
     and is_name(name)

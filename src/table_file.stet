@@ -391,6 +391,13 @@ fn read_row(line: Line, declared: Declared) -> Row {
   claim succeeds == is_well_formed(line, declared)
   claim if succeeds { is_row_on(result, line, declared.everyone) }
 
+  // This comes first, since the rest of the line may never have been meant as a row.
+  if line.text.starts_with("#") {
+    fail Mistake {
+      message: "a row's name can't start with #: a comment starts with {comment_mark}",
+    }
+  }
+
   refuse_stray_text(line.text)
   parts = cells.split_trimmed(line.text, '|')
   if parts.size != 5 and not (parts.size == 6 and declared.has_sixth_column) {

@@ -18,9 +18,10 @@ test "a table reads as it was meant" (rules: List<Rule>) {
 test "comments, blank lines, tabs, CR LF and a byte-order mark are ignored" {
   table = read(
     "\u{feff}// Halls\r\noutcomes : Hall #1, Hall #2\r\nrequests:\r\n\r\nage:18\r\nyear:\t1\r\n"
-      + "row|year|age|requests|outcome\r\n  // All\r\n#1\t| *\u{a0}| * | * | Hall #2"
+      + "row|year|age|requests|outcome\r\n  // All\r\nr#1\t| *\u{a0}| * | * | Hall #2"
   )
-  expect table.rows == [Row { name: "#1", line: 9, conditions: table.everyone, outcome: "Hall #2" }]
+  expect table.rows
+    == [Row { name: "r#1", line: 9, conditions: table.everyone, outcome: "Hall #2" }]
 }
 
 test "each declaration comes once, before the header" {
@@ -62,6 +63,19 @@ test "every faulty row is reported" {
     "14: a comment needs a line of its own",
     "15: there's an invisible character here (U+001b)",
   ]
+}
+
+test "a line that starts with # is told how a comment starts, whatever else is on it" {
+  line = each("#", "# Minors", "\u{a0}# b | 3 | * | * | hall", "#b | * | * | * | hall // for now")
+  expect mistakes(preamble + "{line}\na | * | * | * | tent") == [
+    "6: a row's name can't start with #: a comment starts with //",
+    "7: the outcome \"tent\" isn't declared (the table has hall, flat)",
+  ]
+}
+
+test "a request or an outcome may start with #" {
+  declarations = preamble.replace("quiet room", "#1").replace("flat", "#2")
+  expect mistakes(declarations + "a | * | * | #1 | #2").is_empty()
 }
 
 test "a mistake above the rows is reported alone" {
