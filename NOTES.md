@@ -34,6 +34,7 @@
 17. Nobody is classified while a declared request that their requests cell lacks stands alone in the
     ignored cell after it.
 18. No line of a table that starts with `#` gives anyone an outcome.
+19. Every repeated name is pointed out once, with all its lines, and no other name is.
 
 ## Other rules that a user would notice
 - Decided by the owner: an invalid applicant doesn't stop the others from being classified.
@@ -68,7 +69,7 @@
   separate requests, but the one that separates the file's columns does so only inside a quoted cell.
 - A header that's badly quoted with semicolons has no titles that way, so the file is judged with commas.
 - A row is blank by the file's own separator. So with semicolons, `,,,` is a row with one cell.
-- Two applicants may share a name, and are told apart by their lines. A blank name is invalid.
+- A blank name is invalid.
 - A control character or a direction mark in an applicant's cells is printed as `�`. Tabs are kept.
 - An applicant's row with the wrong number of cells spoils only that applicant. A faulty header or
   broken quoting refuses the whole file. Only the first reason to refuse a file is reported.

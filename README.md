@@ -146,6 +146,14 @@ With semicolons, a comma is an ordinary character in a name, a number or a title
 can't be read. Separate requests with commas, or with `;` inside a quoted cell. An unquoted `;` always
 starts a new cell. A row of blank cells, such as `;;;`, is skipped, above the header too.
 
+Someone who sent a corrected form may be in the file twice. So just before the count, there's a line for
+each repeated name, in order of first appearance:
+
+    Repeated name: Chen Wei (lines 2, 4)
+
+Names are compared exactly, without the spaces around them. Invalid applicants count, but blank names
+don't. Two people may share a name, so the outcomes, the count and the exit code don't change.
+
 An unquoted separator between two requests can spill the second into the next cell. So if the column
 just after `requests` is an ignored one, even an untitled one, the applicant's cell there is looked at,
 without the spaces around it. If it's exactly a declared request that their requests cell lacks, they're
@@ -240,12 +248,14 @@ message that refuses a file.
   applicant's says `NOT CLASSIFIED`.
 - Nobody is classified while a declared request that their requests cell lacks stands alone in the
   ignored cell after it.
+- Each repeated name is found once, with all its lines, and no other name is. Each gets one line, just
+  before the count.
 - The last line counts the valid applicants, and the run ends as a success just when that's everyone.
 - Reordering a table's rows changes neither whether it passes, nor which rows apply to anyone, nor
   anyone's outcome.
 
-Only tested: the reason after `NOT CLASSIFIED`, the exit code that each ending is given, and output
-that can't be written.
+Only tested: the reason after `NOT CLASSIFIED`, the wording and order of the lines about repeated names,
+the exit code that each ending is given, and output that can't be written.
 
 **Finishing.** Reading a file's text, checking, classifying and writing the reports are proved to
 end without a crash. They may still be slow, or run out of memory, and the searches for gaps and

@@ -227,6 +227,7 @@ test "each row of the file gets its own line, and the count and exit code agree"
 ) with scenarios {
   rules = made_sound(draft_rules)
   var file = "name,year,age,requests\n", total = 0, valid = 0
+  var lines_by_name = Map<Text, List<Text>>()
   var expected =
     "The table passes: {rules.size.with_noun("row", "rows")}, no gaps and no conflicts.\n"
   for application in applications {
@@ -236,6 +237,13 @@ test "each row of the file gets its own line, and the count and exit code agree"
       if application.flaw is none { valid += 1 }
       file.add("{row}\n")
       expected.add("{name} (line {total + 1}): {answer}\n")
+      if application.flaw != :no_name { lines_by_name.get_or_insert(name, []).push("{total + 1}") }
+    }
+  }
+
+  for name, lines in lines_by_name {
+    if lines.size > 1 {
+      expected.add("Repeated name: {name} (lines {lines.join(", ")})\n")
     }
   }
 
@@ -254,6 +262,7 @@ test "applicants who share a name are told apart by their lines" with scenarios 
     Sam Lee (line 2): Supervised hall, by row minors
     Sam Lee (line 3): Waiting list, by row returning
     Sam Lee (line 4): Waiting list, by row returning
+    Repeated name: Sam Lee (lines 2, 3, 4)
     Classified 3 of 3 applicants.
 
     """
@@ -577,6 +586,7 @@ test "with rows that give way, each applicant's line matches the model" (drawn: 
     expected.add("\n")
   }
 
+  expected.add("Repeated name: A (lines {List.filled_by(96, at => "{at + 2}").join(", ")})\n")
   with_tool(() => {
     write_file("made.table", ranked_text(rules))
     write_file("all.csv", file)

@@ -8,6 +8,7 @@ import ./decisions { Checked, Decision, Findings }
 import ./gaps { Gap }
 import ./groups { Applicant, Group }
 import ./meaning
+import ./repeats { Repeat }
 import ./tables { Row, Table }
 
 const no_requests = "nothing"
@@ -115,7 +116,7 @@ fn shown_request(name: Text) -> Text {
   if is_plain { name } else { "\"" + name.replace("\"", "\"\"") + "\"" }
 }
 
-// `lines` has a line for each applicant, and then one that counts them.
+// `lines` has a line for each applicant, then one for each repeated name, and then the count.
 pub data Listing { lines: List<Text>, unclassified: Int }
 
 pub spec fn is_valid_entry(entry: Entry, table: Table) -> Bool {
@@ -129,15 +130,17 @@ pub spec fn is_valid_entry(entry: Entry, table: Table) -> Bool {
 // Everyone in the file gets a line, so that nobody is overlooked for being invalid.
 pub fn classified(checked: Checked, entries: [Entry]) -> Listing {
   proved require checked.table.everyone.required.is_empty()
+  spec repeated = repeats.find(entries)
   claim terminates
   claim never panics
-  claim result.lines.size == entries.size + 1
+  claim result.lines.size == entries.size + repeated.size + 1
   claim every at, entry in entries {
     result.lines[at] == line_for(entry, answer_for(checked, entry).text)
   }
 
+  claim every at, repeat in repeated { result.lines[entries.size + at] == line_for_repeat(repeat) }
   claim result.unclassified == entries.count(entry => not is_valid_entry(entry, checked.table))
-  claim result.lines[entries.size]
+  claim result.lines[entries.size + repeated.size]
     == "Classified "
       + decimal_with_commas(entries.size - result.unclassified)
       + " of {entries.size.with_noun("applicant", "applicants")}.\n"
@@ -152,6 +155,7 @@ pub fn classified(checked: Checked, entries: [Entry]) -> Listing {
     lines.push(line_for(entry, answer.text))
   }
 
+  lines.append(repeats.find(entries).map(repeat => line_for_repeat(repeat)))
   total = entries.size.with_noun("applicant", "applicants")
   lines.push("Classified {(entries.size - unclassified).with_commas()} of {total}.\n")
   Listing { lines, unclassified }
@@ -179,6 +183,13 @@ fn line_for(entry: Entry, answer: Str) -> Text {
 
   name = if entry.name.is_empty() { "Someone" } else { entry.name }
   printable("{name} (line {entry.line}): {answer}") + "\n"
+}
+
+fn line_for_repeat(repeat: Repeat) -> Text {
+  claim result.bytes.find('\n') == result.size - 1
+
+  numbers = repeat.lines.map(line => "{line}").join(", ")
+  printable("Repeated name: {repeat.name} (lines {numbers})") + "\n"
 }
 
 spec fn without_strays(chars: [Char]) -> [Char] {

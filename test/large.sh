@@ -33,6 +33,13 @@ tr , ';' < applicants.csv > semicolons.csv
 "$PROGRAM" whole.table semicolons.csv > same
 cmp out same
 
+# Everyone is in the file twice.
+sed 1d applicants.csv | cat applicants.csv - > twice.csv
+{ head -n 5 whole.table; echo 'all | * | * | * | a'; } > one.table
+"$PROGRAM" one.table twice.csv > out
+[ "$(grep -c '^Repeated name: ' out)" = 50000 ]
+grep -qxF 'Repeated name: P49999 (lines 50001, 100001)' out
+
 # One row is missing, and an extra one disagrees with a single other.
 make_table 1669 > faulty.table
 echo 'extra | 1 | 7 | q0, q1, q2, q3, q4, q5, q6 | a' >> faulty.table
