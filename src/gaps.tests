@@ -1,3 +1,4 @@
+import random
 import ./numbers { Numbers, Span }
 import ./small_world { Rule, all_applicants, everyone, numbers_of, requests, table_of }
 import ./table_file
@@ -94,4 +95,46 @@ test "special cases beside rows that cover everyone don't slow the search" {
   }
 
   expect find(table_file.read(text)).is_empty()
+}
+
+// Ways to share out those who have a need among rows. Each N stands for the need's number.
+table Papers       | cases: Str {
+  letter           | "letterN / no letterN"
+  form_with_letter | "no letterN / letterN, formN / letterN, no formN"
+  form_for_letter  | "letterN / no letterN, formN / no letterN, no formN"
+  both             | "letterN, formN / letterN, no formN / no letterN, formN / no letterN, no formN"
+}
+
+test "rows that share out each need don't slow the search, in any declared order" (
+  kinds: [(Papers, Bool); 5],
+  seed: u64,
+  has_last_row: Bool,
+) {
+  var declared = List<Text>(), conditions = List<Text>(), left_out = List<Text>()
+  for n in 0..25 {
+    (papers, is_absence) = kinds[n % 5]
+    (need, opposite) = if is_absence {
+      ("no need{n}", "need{n}")
+    } else {
+      ("need{n}", "no need{n}")
+    }
+
+    declared.append(["need{n}", "letter{n}", "form{n}"])
+    cases = papers.cases.replace("N", "{n}")
+    for case in cases.split('/') { conditions.push("{need}, {case}") }
+    left_out.push(opposite)
+  }
+
+  var rng = random.new(seed)
+  rng.shuffle(edit declared)
+  var text = "year: 1\nage: 18\nrequests: {declared.join(", ")}\noutcomes: hall\n"
+  text.add("row | year | age | requests | outcome\n")
+  for at, condition in conditions + [left_out.join(", ")] {
+    text.add("r{at} | * | * | {condition} | hall\n")
+  }
+
+  whole = table_file.read(text)
+  kept = conditions.size + Int(has_last_row)
+  expect find(Table.of(whole.everyone, whole.rows[..kept])).map(gap => gap.applicants)
+    == whole.rows[kept..].map(row => row.conditions)
 }
