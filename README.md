@@ -270,8 +270,9 @@ line, a space and a CSV row. No rule depends on a check at run time.
 
 The check doesn't try applicants one by one, so wide ranges cost nothing. A table of 8,000 rows takes
 about two seconds, or five if each gives way to the next. Thirty rows on separate pairs of requests
-pass at once with a fallback. But with dozens of requests, even a short table can be slow, whether it
-fails or passes:
+pass at once with a fallback. Twenty-five needs that each have the rows `need, letter` and
+`need, no letter` are checked at once too, in any declared order. But with dozens of requests, even a
+short table can be slow, whether it fails or passes, and their declared order can still matter:
 - Rows on separate pairs of requests double the gaps with each row. 18 of them leave 262,144 gaps,
   which take half a minute and 1.4 GB to list.
 - Redundant rows such as `a, no b` and `no a, b` can double the search for each pair of requests. A

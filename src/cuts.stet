@@ -148,8 +148,30 @@ fn choose(group: Group, rows: [read Group]) -> Cut {
   match elected_attribute(group, rows) {
     :year => :after_year(middle_edge(group.years, rows.flat_map(row => row.years.spans)))
     :age => :after_age(middle_edge(group.ages, rows.flat_map(row => row.ages.spans)))
-    :request(name) => :on_request(name)
+    :request(name) => :on_request(governing_request(name, group, rows))
   }
+}
+
+// With the rows `need, letter` and `need, no letter`, the letter only matters to those who have the
+// need. A cut on the letter would search everyone else twice, so this gives the need in its place.
+fn governing_request(name: Text, group: Group, rows: [read Group]) -> Text {
+  claim result == name or divides(:on_request(result), group)
+
+  concerned = rows.filter(row => mentions(row, name))
+  if all_agree_on(concerned, name) { return name }
+  shared = group.allowed.keys()
+    .filter(other => not group.required.has(other) and all_agree_on(concerned, other))
+
+  // One of these may govern another in turn, and then more rows mention it.
+  shared.max_by(other => rows.count(row => mentions(row, other))) else name
+}
+
+inline fn mentions(row: Group, name: Text) -> Bool {
+  row.required.has(name) or not row.allowed.has(name)
+}
+
+fn all_agree_on(rows: [read Group], name: Text) -> Bool {
+  rows.all(row => row.required.has(name)) or rows.all(row => not row.allowed.has(name))
 }
 
 // The rows that come closest to covering the group vote on what to cut, since that settles one side
@@ -218,9 +240,7 @@ fn unsettled_attributes(group: Group, row: Group) -> List<Attribute> {
       _rest.has(done) or not is_unsettled(:request(done), group, row)
     }
 
-    if not group.required.has(name) and (row.required.has(name) or not row.allowed.has(name)) {
-      attributes.push(:request(name))
-    }
+    if not group.required.has(name) and mentions(row, name) { attributes.push(:request(name)) }
   }
 
   attributes

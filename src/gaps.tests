@@ -97,6 +97,24 @@ test "special cases beside rows that cover everyone don't slow the search" {
   expect find(table_file.read(text)).is_empty()
 }
 
+test "special cases don't slow it by mentioning their requests more often than the other rows do" {
+  var conditions: List<Text> = ["a, b", "a, no b", "no a, b", "no a, no b"]
+  for at in 0..100 by 5 {
+    conditions.push("no q{at}, q{at + 1}")
+    for other in at + 2..at + 5 { conditions.push("q{at}, q{other}") }
+  }
+
+  declared: List<Text> = ["a", "b"] + List.filled_by(100, at => "q{at}")
+  expect find(table_on_requests(declared, conditions)).is_empty()
+}
+
+fn table_on_requests(declared: [Text], conditions: [Text]) -> Table {
+  var text = "year: 1\nage: 18\nrequests: {declared.join(", ")}\noutcomes: hall\n"
+  text.add("row | year | age | requests | outcome\n")
+  for at, condition in conditions { text.add("r{at} | * | * | {condition} | hall\n") }
+  table_file.read(text)
+}
+
 // Ways to share out those who have a need among rows. Each N stands for the need's number.
 table Papers       | cases: Str {
   letter           | "letterN / no letterN"
@@ -127,13 +145,7 @@ test "rows that share out each need don't slow the search, in any declared order
 
   var rng = random.new(seed)
   rng.shuffle(edit declared)
-  var text = "year: 1\nage: 18\nrequests: {declared.join(", ")}\noutcomes: hall\n"
-  text.add("row | year | age | requests | outcome\n")
-  for at, condition in conditions + [left_out.join(", ")] {
-    text.add("r{at} | * | * | {condition} | hall\n")
-  }
-
-  whole = table_file.read(text)
+  whole = table_on_requests(declared, conditions + [left_out.join(", ")])
   kept = conditions.size + Int(has_last_row)
   expect find(Table.of(whole.everyone, whole.rows[..kept])).map(gap => gap.applicants)
     == whole.rows[kept..].map(row => row.conditions)

@@ -101,3 +101,28 @@ code=0
 [ ! -s out ]
 [ "$(grep -c 'gives way in a loop' err)" = 2000 ]
 head -n 1 err | grep -qF 'line 1006: row "r1000"'
+
+# 25 needs, each with two rows, and with their letters declared first. Each run may take a second.
+awk 'BEGIN {
+  for (n = 1; n <= 25; n++) {
+    letters = letters "letter" n ", "
+    needs = needs (n > 1 ? ", " : "") "need" n
+  }
+  print "year: 1..4\nage: 16..99\nrequests: " letters needs "\noutcomes: a, b"
+  print "row | year | age | requests | outcome | gives way to"
+  for (row = 0; row < 50; row++) {
+    n = int(row / 2) + 1
+    printf "r%d | * | * | need%d, %sletter%d | %s | %s\n", row, n, (row % 2 ? "no " : ""), n,
+      (row % 2 ? "b" : "a"), (row ? "r" (row - 1) : "")
+  }
+  gsub(/need/, "no need", needs)
+  print "none | * | * | " needs " | a"
+}' > needs.table
+timeout 1 "$PROGRAM" needs.table > out
+grep -qxF 'The table passes: 51 rows, no gaps and no conflicts.' out
+
+sed '$d' needs.table > gap.table
+code=0
+timeout 1 "$PROGRAM" gap.table > out || code=$?
+[ "$code" = 1 ]
+grep -qxF 'The table fails: 1 gap and 0 conflicts. Nobody was classified.' out
