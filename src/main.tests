@@ -886,3 +886,30 @@ test "25 needs leave one gap with each letter declared before its need" with sce
     """
   expect_run_by(policy(requests, rows_for_needs()), none, CommandResult { exit_code: 1, stdout })
 }
+
+test "a reason gives the codes of the characters outside ASCII" with scenarios {
+  people = """
+    Ana,1,18,quiet\u{a0}room
+    Ben,1,１８,
+    Cy,1,２２,
+    Di,1,18,step\u{2011}free\u{a0}access
+    Jörg,1,18,sea view
+    Ed,1,18,quiet room\u{200e}
+    Fay,1,18,quiet room\u{a0}
+
+    """
+  undeclared = "isn't declared (the table has step-free access, quiet room)"
+  stdout = """
+    The table passes: 3 rows, no gaps and no conflicts.
+    Ana (line 2): NOT CLASSIFIED: the request "quiet\u{a0}room" {undeclared}; it has U+00A0
+    Ben (line 3): NOT CLASSIFIED: can't read the age "１８" as a whole number; it has U+FF11, U+FF18
+    Cy (line 4): NOT CLASSIFIED: can't read the age "２２" as a whole number; it has U+FF12
+    Di (line 5): NOT CLASSIFIED: the request "step\u{2011}free\u{a0}access" {undeclared}; it has U+2011, U+00A0
+    Jörg (line 6): NOT CLASSIFIED: the request "sea view" {undeclared}
+    Ed (line 7): NOT CLASSIFIED: the request "quiet room\u{fffd}" {undeclared}; it has U+200E
+    Fay (line 8): Quiet house, by row quiet; set aside: rest
+    Classified 1 of 7 applicants.
+
+    """
+  expect_run_by(by_request, people, CommandResult { exit_code: 3, stdout })
+}
