@@ -913,3 +913,41 @@ test "a reason gives the codes of the characters outside ASCII" with scenarios {
     """
   expect_run_by(by_request, people, CommandResult { exit_code: 3, stdout })
 }
+
+table Glyph  | text: Str   | code: Str? {
+  letter     | "a"         | none
+  tilde      | "~"         | none
+  hard_space | "\u{a0}"    | "U+00A0"
+  accent     | "\u{301}"   | "U+0301"
+  zero_width | "\u{200b}"  | "U+200B"
+  wide_digit | "１"        | "U+FF11"
+  bed        | "\u{1f6cf}" | "U+1F6CF"
+}
+
+test "whatever value isn't recognized, its characters outside ASCII are given, once each" (
+  glyphs: List<Glyph>,
+) with scenarios {
+  value = "x{glyphs.map(glyph => glyph.text).join("")}x"
+  var codes = List<Text>()
+  for glyph in glyphs {
+    if glyph.code is some(code) { codes.push_unique(code) }
+  }
+
+  ending: Str? = if codes.is_empty() { none } else { codes.join(", ") }
+  rows = """
+    a | {value} | * | * | Main hall
+    b | * | {value} | * | Main hall
+    c | * | * | no {value} | Main hall
+    d | * | * | * | {value}
+    e | * | * | * | Main hall | {value}
+    """
+  with_tool(() => {
+    write_file("t.table", policy("café", "all | * | * | * | Main hall"))
+    write_file("a.csv", "name,year,age,requests\nÅ,{value},18,\nÉ,1,{value},\nÖ,1,18,café;{value}")
+    write_file("bad.table", policy("café", rows))
+    (listing, refusal) = (run_command("t.table a.csv").stdout, run_command("bad.table").stderr)
+    for message in listing.lines()[1..4] + refusal.lines()[..5] {
+      expect message.cut_text("; it has ").1 == ending
+    }
+  })
+}
