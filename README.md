@@ -146,6 +146,15 @@ With semicolons, a comma is an ordinary character in a name, a number or a title
 can't be read. Separate requests with commas, or with `;` inside a quoted cell. An unquoted `;` always
 starts a new cell. A row of blank cells, such as `;;;`, is skipped, above the header too.
 
+Requests are compared exactly, so one that's pasted with a no-break space isn't the declared one. If an
+undeclared request, or a year or age that can't be read, has characters outside ASCII, the reason ends
+with their codes, each once and in order of appearance:
+
+    Ben (line 3): NOT CLASSIFIED: can't read the age "１８" as a whole number; it has U+FF11, U+FF18
+
+A table's mistakes end the same way, for a number that can't be read, and for a request, an outcome or a
+row that isn't known.
+
 Someone who sent a corrected form may be in the file twice. So just before the count, there's a line for
 each repeated name, in order of first appearance:
 

@@ -529,6 +529,7 @@ fn read_after_requests(row: [Text], columns: Columns) -> Text? {
 }
 
 fn read_number(cell: Str, attribute: Str) -> Int {
-  cells.read_number(unicode.trim(cell))
-    else fail Mistake { message: "can't read the {attribute} \"{cell}\" as a whole number" }
+  cells.read_number(unicode.trim(cell)) else fail Mistake {
+    message: "can't read the {attribute} \"{cell}\" as a whole number{cells.non_ascii_note(cell)}",
+  }
 }

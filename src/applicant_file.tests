@@ -33,6 +33,11 @@ test "a faulty row spoils only its own entry" {
   expect mistake_in("Ann,1,{number},") == "can't read the age \"{number}\" as a whole number"
 }
 
+test "a number is quoted with the spaces around it, so their codes are given too" {
+  expect mistake_in("Ann,\u{a0}1\u{7f}\u{80},18,")
+    == "can't read the year \"\u{a0}1\u{7f}\u{80}\" as a whole number; it has U+00A0, U+0080"
+}
+
 test "a faulty header or broken quoting fails the file" {
   expect read("") fails LineMistake { line: 1, message: "the file has no header" }
   expect read("name,year,age\n") fails LineMistake {

@@ -10,6 +10,18 @@ pub data Mistake { message: Text }
 pub const any_value = "*"
 const absent_prefix = "no "
 
+// Ends a message about a value that isn't recognized, but may look just like one that is. It's
+// empty if the value is all ASCII.
+pub fn non_ascii_note(value: Str) -> Text {
+  var codes = Set<Int>()
+  for char in value.chars {
+    if Int(char) > 0x7f { codes.add(Int(char)) }
+  }
+
+  if codes.is_empty() { return "" }
+  "; it has " + codes.keys().map(code => "U+{code.hex(4).upper_ascii()}").join(", ")
+}
+
 pub fn split_trimmed(text: Str, separator: Ascii) -> List<Str> {
   claim result == meaning.pieces(text, separator)
 
@@ -85,7 +97,8 @@ fn read_ends(item: Str) -> (Int?, Int?) {
   if (first.is_empty() and last.is_empty())
       or (ends.0 is none and not first.is_empty())
       or (ends.1 is none and not last.is_empty()) {
-    fail Mistake { message: "can't read \"{item}\" as a whole number, or a range such as 18..21" }
+    message = "can't read \"{item}\" as a whole number, or a range such as 18..21"
+    fail Mistake { message: message + non_ascii_note(item) }
   }
 
   if ends is (some(low), some(high)) and low > high {
@@ -144,7 +157,9 @@ pub fn undeclared_number(attribute: Str, number: Int, declared: Numbers) -> Mist
 
 pub fn undeclared_name(kind: Str, name: Str, declared: Set<Text>) -> Mistake {
   known = if declared.is_empty() { "none" } else { declared.keys().join(", ") }
-  Mistake { message: "the {kind} \"{name}\" isn't declared (the table has {known})" }
+  Mistake {
+    message: "the {kind} \"{name}\" isn't declared (the table has {known}){non_ascii_note(name)}",
+  }
 }
 
 // Reads a condition on requests, and returns those that it requires and those that it allows.

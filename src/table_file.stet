@@ -366,7 +366,8 @@ fn naming_mistake(row: Row, owners: Map<Text, Owner>) -> Text? {
   :named(names) = row.gives_way_to else return none
   for name in names {
     if name == row.name { return "row \"{name}\" can't give way to itself" }
-    owner = owners.get(name) else return "there's no row named \"{name}\" to give way to"
+    owner = owners.get(name)
+      else return "there's no row named \"{name}\" to give way to{cells.non_ascii_note(name)}"
     if owner.is_fallback {
       return "can't give way to row \"{name}\", which is a fallback"
     }
