@@ -1,11 +1,11 @@
 # Notes
 
 ## Open questions about the spec
-- **In a file that uses semicolons, which lines look like applicants?** The rule against stray quotes
-  (rule 12) cut a line at its commas, and the ticket on semicolons doesn't mention it. Here a line is cut
-  at the file's own separator, or two ditto marks could hide an applicant again. So a note with a line
-  such as `101, 102, 103, 104, 105` can get a file refused only if it uses commas, and one with
-  `101; 102; 103; 104; 105` only if it uses semicolons. Nobody is classified from a file that's refused.
+- **Should an applicant's line that starts with `#` be classified?** The ticket says that no such line
+  gives anyone an outcome, but also that `#` is ordinary outside the start of a row's name. Here rule 18
+  covers only tables, so `#Bo,1,18,` is an applicant called `#Bo`, who isn't a repeat of `Bo`.
+- **Should a reason give codes for the table's own names?** They come only from the value that's quoted.
+  So if it's the declared request that has the no-break space, the reason still seems to contradict itself.
 
 ## Rules that must always hold
 1. If my table leaves out any valid applicant, I'm told of a gap that includes them.
@@ -42,6 +42,8 @@
 - Decided by the owner: any mix of the declared requests is valid, so a table has to cover every mix.
 - Decided by the owner: the check never gives up at a limit. README.md warns that it can be slow.
 - Decided by the owner: a header on one line is read, even if it looks like an applicant.
+- Decided by the owner: a line is cut at its file's own separator to see whether it looks like an
+  applicant. The rule on stray quotes and the warning about fallbacks stay as README.md gives them.
 - Both files are UTF-8. A byte-order mark and CR LF line endings are accepted.
 - Years and ages are whole numbers from 0 up. A declaration may have holes, as in `1..4, 6`, but
   each of its ranges needs both ends. `requests:` may be left empty.
@@ -50,8 +52,8 @@
 - A row can't leave a condition blank, or have a request both required and absent. So every row
   matches someone.
 - Names are compared exactly, including their case. A name in a table can have spaces, but can't be
-  `*` or contain `,` `;` `|` `//` or a control character other than a tab. A request's name can't
-  start with `no `.
+  `*` or contain `,` `;` `|` `//`, a direction mark or a control character other than a tab. A
+  request's name can't start with `no `.
 - A comment needs a line of its own. One with another kind of line break inside it, such as a lone CR
   or U+2028, is refused.
 - Every faulty row is reported at once, with its first mistake. A row that repeats an earlier row's
@@ -70,6 +72,8 @@
 - A header that's badly quoted with semicolons has no titles that way, so the file is judged with commas.
 - A row is blank by the file's own separator. So with semicolons, `,,,` is a row with one cell.
 - A blank name is invalid.
+- A year or age that can't be read is quoted with the spaces around it, so their codes are given too.
+  A request is quoted without them.
 - A control character or a direction mark in an applicant's cells is printed as `�`. Tabs are kept.
 - An applicant's row with the wrong number of cells spoils only that applicant. A faulty header or
   broken quoting refuses the whole file. Only the first reason to refuse a file is reported.

@@ -131,6 +131,9 @@ ignored. Separate requests with `;`, and leave the cell blank for none.
     Ana Silva,1,18,
     Chen Wei,3,22,step-free access; quiet room
 
+The last line needs no line ending, so a file that's cut short can go unnoticed. Its last applicant may
+then be classified without some of their requests.
+
 The columns may be separated by semicolons instead, as they are in examples/semicolons.csv:
 
     name;year;age;requests
@@ -271,8 +274,8 @@ end without a crash. They may still be slow, or run out of memory, and the searc
 examples may run out of stack.
 
 **What the proofs rest on.** src/meaning.stet defines what a table's text means, apart from the code
-that reads it. `Group.has`, in src/groups.stet, defines who's valid, and `gives_way_directly`, in
-src/precedence.stet, defines one step of giving way. Those two are tested. Stet's libraries define a
+that reads it. `Group.has`, in src/groups.stet, defines whose values are valid, and `gives_way_directly`,
+in src/precedence.stet, defines one step of giving way. Those two are tested. Stet's libraries define a
 line, a space and a CSV row. No rule depends on a check at run time.
 
 ## How long it takes
