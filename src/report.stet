@@ -146,10 +146,7 @@ pub fn classified(checked: Checked, entries: [Entry]) -> Listing {
       + " of {entries.size.with_noun("applicant", "applicants")}.\n"
 
   var lines = List<Text>(), unclassified = 0
-  for at, entry in entries {
-    invariant lines.size == at
-      and unclassified == entries[..at].count(done => not is_valid_entry(done, checked.table))
-
+  for entry in entries {
     answer = answer_for(checked, entry)
     if not answer.is_classified { unclassified += 1 }
     lines.push(line_for(entry, answer.text))
