@@ -71,7 +71,8 @@ conditions. The order of the rows doesn't matter, and rows may overlap if they a
 and `young` do.
 
 `#` doesn't start a comment. A row whose name starts with it is faulty, and anywhere else it's an
-ordinary character.
+ordinary character. That rule is for tables alone: in the file of applicants, `#Bo` is an applicant, and
+isn't a repeat of `Bo`.
 
 | Condition | Meaning |
 |-|-|
@@ -156,7 +157,8 @@ with their codes, each once and in order of appearance:
     Ben (line 3): NOT CLASSIFIED: can't read the age "１８" as a whole number; it has U+FF11, U+FF18
 
 A table's mistakes end the same way, for a number that can't be read, and for a request, an outcome or a
-row that isn't known.
+row that isn't known. Codes come only from the quoted value, so a no-break space in the table's own name
+for a request gets none.
 
 Someone who sent a corrected form may be in the file twice. So just before the count, there's a line for
 each repeated name, in order of first appearance:
