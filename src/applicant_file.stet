@@ -1,4 +1,5 @@
-// Reads a CSV file of applicants. Whether the table declares their values is left to `classify`.
+// Reads a CSV file of applicants, without looking at any table. Whether the table declares their
+// values, and whether a request has spilled into the next cell, is left to screening.stet.
 part applicant_file/columns, applicant_file/entries, applicant_file/rows
 part applicant_file/separator, applicant_file/stray_quotes
 

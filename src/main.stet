@@ -4,7 +4,9 @@ import io
 import system
 import ./applicant_file
 import ./decisions { Checked }
+import ./listing
 import ./report
+import ./screening { can_be_classified }
 import ./table_file { LineMistake }
 
 // Checks a housing decision table for gaps and conflicts, and classifies applicants if it has none.
@@ -49,15 +51,14 @@ fn print(text: Str) { io.with_stdout(add => add(text)) }
 fn classify_file(checked: Checked, file: cli.File) -> Status {
   proved require checked.table.everyone.required.is_empty()
 
-  // All of the listing is printed, and the status is done just when everyone in it is valid.
+  // All of the listing is printed, and the status is done just when everyone can be classified.
   claim if succeeds {
     any io.read_text(path, _) returned text {
       path == file.path()
         and if applicant_file.read(text) returns entries {
-          io.printed()
-              == report.passed(checked) + report.classified(checked, entries).lines.join("")
+          io.printed() == report.passed(checked) + listing.of(checked, entries).lines.join("")
             and result
-              == if every entry in entries { report.is_valid_entry(entry, checked.table) } {
+              == if every entry in entries { can_be_classified(entry, checked.table) } {
                 Status.done
               } else {
                 Status.some_unclassified
@@ -70,9 +71,9 @@ fn classify_file(checked: Checked, file: cli.File) -> Status {
 
   text = io.read_text(file.path())
   entries = applicant_file.read(text) catch e { return refuse(file, [e]) }
-  listing = report.classified(checked, entries)
-  print(report.passed(checked) + listing.lines.join(""))
-  if listing.unclassified == 0 { :done } else { :some_unclassified }
+  listed = listing.of(checked, entries)
+  print(report.passed(checked) + listed.lines.join(""))
+  if listed.unclassified == 0 { :done } else { :some_unclassified }
 }
 
 fn run(options: Options) -> Status {
