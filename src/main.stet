@@ -150,7 +150,7 @@ fn run(options: Options) -> Status {
   }
 }
 
-fn main() -> u8 {
+pub fn main() -> u8 {
   options = cli.read<Options>("eligibility") catch e { return cli.report(e) }
   status = run(options) catch e {
     complain(e.unquoted())

@@ -1,21 +1,10 @@
 // These tests run the real main on a simulated machine.
 import server/scenarios { CommandResult, run_command, write_file }
+import ./end_to_end/harness { expect_run, header, housing, with_tool }
+import ./end_to_end/sample_tables { by_age, by_age_and_request, by_request, table_with }
 import ./groups { Applicant }
 import ./ranked_world { Drawn, Standing, ranked_text, settled, standings }
 import ./small_world { Rule, all_applicants, made_sound, table_text }
-
-const housing: [u8] = embed "../examples/housing.table"
-const draft: [u8] = embed "../examples/draft.table"
-const applicants: [u8] = embed "../examples/applicants.csv"
-
-fn with_tool(scene: fn()) {
-  scenarios.run(main, autostart: false, () => {
-    write_file("housing.table", housing)
-    write_file("draft.table", draft)
-    write_file("applicants.csv", applicants)
-    scene()
-  })
-}
 
 const draft_report = """
   Gap 1: no row covers these applicants
@@ -143,14 +132,14 @@ test "an invalid applicant is listed with the reason, and the rest are classifie
 
     """
   with_tool(() => {
-    write_file("odd.csv", "name,year,age,requests\n{rows}")
+    write_file("odd.csv", header + rows)
     expect run_command("housing.table odd.csv") == CommandResult { exit_code: 3, stdout: expected }
   })
 }
 
 test "nobody is classified from a file that can't be read" with scenarios {
   with_tool(() => {
-    write_file("cut.csv", "name,year,age,requests\nA,1,18,\n\"B")
+    write_file("cut.csv", header + "A,1,18,\n\"B")
     expect run_command("housing.table cut.csv") == CommandResult {
       exit_code: 2,
       stderr: "eligibility: cut.csv, line 3: a quote isn't closed\n",
@@ -177,7 +166,7 @@ fn expected_answer(rules: [Rule], applicant: Applicant) -> Text {
 test "the whole output matches the model, for every applicant" (draft_rules: List<Rule>)
     with scenarios {
   rules = made_sound(draft_rules)
-  var file = "name,year,age,requests\n"
+  var file: Text = header
   var expected =
     "The table passes: {rules.size.with_noun("row", "rows")}, no gaps and no conflicts.\n"
   for at, applicant in all_applicants() {
@@ -226,7 +215,7 @@ test "each row of the file gets its own line, and the count and exit code agree"
   applications: List<Application>,
 ) with scenarios {
   rules = made_sound(draft_rules)
-  var file = "name,year,age,requests\n", total = 0, valid = 0
+  var file: Text = header, total = 0, valid = 0
   var lines_by_name = Map<Text, List<Text>>()
   var expected =
     "The table passes: {rules.size.with_noun("row", "rows")}, no gaps and no conflicts.\n"
@@ -267,7 +256,7 @@ test "applicants who share a name are told apart by their lines" with scenarios 
 
     """
   with_tool(() => {
-    write_file("sams.csv", "name,year,age,requests\nSam Lee,1,17,\nSam Lee,2,21,\nSam Lee,2,21,\n")
+    write_file("sams.csv", header + "Sam Lee,1,17,\nSam Lee,2,21,\nSam Lee,2,21,\n")
     expect run_command("housing.table sams.csv") == CommandResult { stdout: expected }
   })
 }
@@ -280,24 +269,6 @@ test "an outcome with a tab in its name is printed as it's written" with scenari
   })
 }
 
-const halls = """
-  year: 1..4
-  age: 16..99
-  requests: quiet room
-  outcomes: Supervised hall, Main hall
-  row | year | age | requests | outcome
-  minors | * | ..17 | * | Supervised hall
-  adults | * | 18.. | * | Main hall
-  """
-
-fn expect_run_on(file: Str, expected: CommandResult, table: Str = halls) {
-  with_tool(() => {
-    write_file("t.table", table)
-    write_file("a.csv", file)
-    expect run_command("t.table a.csv") == expected
-  })
-}
-
 fn joined_lines(first: Int, last: Int) -> CommandResult {
   message = "a quote joins the lines from here to line {last}, which may hide an applicant"
   CommandResult { exit_code: 2, stderr: "eligibility: a.csv, line {first}: {message}\n" }
@@ -305,7 +276,7 @@ fn joined_lines(first: Int, last: Int) -> CommandResult {
 
 test "two ditto marks don't join two applicants" with scenarios {
   file = "name,school,year,age,requests\nAna,Hill High,1,18,\nBen,\",1,17,\nChen,\",2,21,\n"
-  expect_run_on(file, joined_lines(3, 4))
+  expect_run(by_age, file, joined_lines(3, 4))
 }
 
 test "stray quotes below a real note don't swallow the applicants between them" with scenarios {
@@ -319,17 +290,17 @@ test "stray quotes below a real note don't swallow the applicants between them" 
     Eli,2,19,quiet room,
 
     """
-  expect_run_on(file, joined_lines(4, 6))
+  expect_run(by_age, file, joined_lines(4, 6))
 }
 
 test "joined applicants refuse the file even if their row would be invalid" with scenarios {
-  file = "name,year,age,requests\nAna,1,18,\nBen,\", 17 ,\nChen,\", 21 ,\nDara,2,21,\n"
-  expect_run_on(file, joined_lines(3, 4))
+  file = header + "Ana,1,18,\nBen,\", 17 ,\nChen,\", 21 ,\nDara,2,21,\n"
+  expect_run(by_age, file, joined_lines(3, 4))
 }
 
 test "the header can't swallow an applicant" with scenarios {
   file = "name,year,age,requests,\"notes\nAna,1,18,,needs a bed of 78\"\nBen,1,17,,\n"
-  expect_run_on(file, joined_lines(1, 2))
+  expect_run(by_age, file, joined_lines(1, 2))
 }
 
 test "a real note with a line that looks like an applicant is refused too" with scenarios {
@@ -340,7 +311,7 @@ test "a real note with a line that looks like an applicant is refused too" with 
     Ben,1,17,,
 
     """
-  expect_run_on(file, joined_lines(2, 3))
+  expect_run(by_age, file, joined_lines(2, 3))
 }
 
 test "a note may have paragraphs, with commas and numbers" with scenarios {
@@ -360,7 +331,7 @@ test "a note may have paragraphs, with commas and numbers" with scenarios {
     Classified 2 of 2 applicants.
 
     """
-  expect_run_on(file, CommandResult { stdout })
+  expect_run(by_age, file, CommandResult { stdout })
 }
 
 test "a title and a first cell may span lines" with scenarios {
@@ -373,28 +344,7 @@ test "a title and a first cell may span lines" with scenarios {
     Classified 1 of 2 applicants.
 
     """
-  expect_run_on(file, CommandResult { exit_code: 3, stdout })
-}
-
-// Declares the years, ages and outcomes that the tables below share.
-fn policy(requests: Str, rows: Str) -> Text {
-  """
-    year: 1..4
-    age: 16..99
-    requests: {requests}
-    outcomes: Accessible hall, Supervised hall, Family flats, Quiet house, Main hall, Waiting list
-    row | year | age | requests | outcome | gives way to
-    {rows}
-    """
-}
-
-// Without any `people`, this only checks the table.
-fn expect_run_by(table: Str, people: Str?, expected: CommandResult) {
-  with_tool(() => {
-    write_file("t.table", table)
-    if people is some(rows) { write_file("a.csv", "name,year,age,requests\n{rows}") }
-    expect run_command(if people is none { "t.table" } else { "t.table a.csv" }) == expected
-  })
+  expect_run(by_age, file, CommandResult { exit_code: 3, stdout })
 }
 
 test "giving way carries through, and the rows that gave way are set aside" with scenarios {
@@ -426,8 +376,8 @@ test "giving way carries through, and the rows that gave way are set aside" with
     Classified 6 of 6 applicants.
 
     """
-  table = policy("step-free access, quiet room, family flat", rows)
-  expect_run_by(table, people, CommandResult { stdout })
+  table = table_with(rows, requests: "step-free access, quiet room, family flat")
+  expect_run(table, header + people, CommandResult { stdout })
 }
 
 test "a conflict names the stronger rows that take some of its applicants" with scenarios {
@@ -452,8 +402,8 @@ test "a conflict names the stronger rows that take some of its applicants" with 
     The table fails: 0 gaps and 2 conflicts. Nobody was classified.
 
     """
-  table = policy("step-free access, quiet room", rows)
-  expect_run_by(table, people, CommandResult { exit_code: 1, stdout })
+  table = table_with(rows)
+  expect_run(table, header + people, CommandResult { exit_code: 1, stdout })
 }
 
 test "rows needn't give way to each other if a third row settles it" with scenarios {
@@ -472,8 +422,8 @@ test "rows needn't give way to each other if a third row settles it" with scenar
     Classified 3 of 3 applicants.
 
     """
-  table = policy("quiet room", rows)
-  expect_run_by(table, people, CommandResult { stdout })
+  table = table_with(rows, requests: "quiet room")
+  expect_run(table, header + people, CommandResult { stdout })
 }
 
 test "two fallbacks can conflict, and leave a gap" with scenarios {
@@ -495,8 +445,8 @@ test "two fallbacks can conflict, and leave a gap" with scenarios {
     The table fails: 1 gap and 1 conflict. Nobody was classified.
 
     """
-  table = policy("quiet room", rows)
-  expect_run_by(table, none, CommandResult { exit_code: 1, stdout })
+  table = table_with(rows, requests: "quiet room")
+  expect_run(table, none, CommandResult { exit_code: 1, stdout })
 }
 
 test "rows that never apply are listed, and don't fail the table" with scenarios {
@@ -516,8 +466,8 @@ test "rows that never apply are listed, and don't fail the table" with scenarios
     Classified 1 of 2 applicants.
 
     """
-  table = policy("quiet room", rows)
-  expect_run_by(table, people, CommandResult { exit_code: 3, stdout })
+  table = table_with(rows, requests: "quiet room")
+  expect_run(table, header + people, CommandResult { exit_code: 3, stdout })
 }
 
 test "rows that give way in a loop refuse the table" with scenarios {
@@ -534,8 +484,8 @@ test "rows that give way in a loop refuse the table" with scenarios {
     eligibility: t.table, line 8: row "third" gives way in a loop that leads back to it
 
     """
-  table = policy("quiet room", rows)
-  expect_run_by(table, people, CommandResult { exit_code: 2, stderr })
+  table = table_with(rows, requests: "quiet room")
+  expect_run(table, header + people, CommandResult { exit_code: 2, stderr })
 }
 
 test "a row can't give way to one that doesn't exist" with scenarios {
@@ -548,8 +498,8 @@ test "a row can't give way to one that doesn't exist" with scenarios {
     eligibility: t.table, line 7: there's no row named "acess" to give way to
 
     """
-  table = policy("step-free access, quiet room", rows)
-  expect_run_by(table, none, CommandResult { exit_code: 2, stderr })
+  table = table_with(rows)
+  expect_run(table, none, CommandResult { exit_code: 2, stderr })
 }
 
 test "thirty rows on separate pairs of requests pass with a fallback" with scenarios {
@@ -565,13 +515,14 @@ test "thirty rows on separate pairs of requests pass with a fallback" with scena
     Classified 2 of 2 applicants.
 
     """
-  expect_run_by(policy(pairs.join(", "), rows), people, CommandResult { stdout })
+  table = table_with(rows, requests: pairs.join(", "))
+  expect_run(table, header + people, CommandResult { stdout })
 }
 
 test "with rows that give way, each applicant's line matches the model" (drawn: List<Drawn>)
     with scenarios {
   rules = settled(drawn)
-  var file = "name,year,age,requests\n", expected = ""
+  var file: Text = header, expected = ""
   for at, standing in standings(rules) {
     Standing { applicant, applying, set_aside } = standing
     file.add("A,{applicant.year},{applicant.age},{applicant.requests.keys().join(";")}\n")
@@ -596,18 +547,6 @@ test "with rows that give way, each applicant's line matches the model" (drawn: 
   })
 }
 
-const ranked_halls = """
-  year: 1..4
-  age: 16..99
-  requests: step-free access, quiet room
-  outcomes: Accessible hall, Supervised hall, Quiet house, Waiting list
-  row | year | age | requests | outcome | gives way to
-  access | * | * | step-free access | Accessible hall
-  minors | * | ..17 | * | Supervised hall | access
-  quiet | * | * | quiet room | Quiet house | minors
-  rest | * | * | * | Waiting list | *
-  """
-
 test "a file may have semicolons between its columns" with scenarios {
   file = """
     name;year;age;requests
@@ -626,7 +565,7 @@ test "a file may have semicolons between its columns" with scenarios {
     Classified 4 of 4 applicants.
 
     """
-  expect_run_on(file, CommandResult { stdout }, ranked_halls)
+  expect_run(by_age_and_request, file, CommandResult { stdout })
 }
 
 test "with semicolons, titles may be quoted, in any case and in any order" with scenarios {
@@ -640,7 +579,7 @@ test "with semicolons, titles may be quoted, in any case and in any order" with 
     Classified 2 of 2 applicants.
 
     """
-  expect_run_on(file, CommandResult { stdout }, ranked_halls)
+  expect_run(by_age_and_request, file, CommandResult { stdout })
 }
 
 test "rows of bare semicolons are skipped, and a title may have a comma" with scenarios {
@@ -660,7 +599,7 @@ test "rows of bare semicolons are skipped, and a title may have a comma" with sc
     Classified 2 of 2 applicants.
 
     """
-  expect_run_on(file, CommandResult { stdout }, ranked_halls)
+  expect_run(by_age_and_request, file, CommandResult { stdout })
 }
 
 test "with semicolons, a faulty row spoils only its own applicant" with scenarios {
@@ -683,7 +622,7 @@ test "with semicolons, a faulty row spoils only its own applicant" with scenario
     Classified 1 of 5 applicants.
 
     """
-  expect_run_on(file, CommandResult { exit_code: 3, stdout }, ranked_halls)
+  expect_run(by_age_and_request, file, CommandResult { exit_code: 3, stdout })
 }
 
 test "a header with semicolons is refused by the title that it lacks" with scenarios {
@@ -693,7 +632,7 @@ test "a header with semicolons is refused by the title that it lacks" with scena
 
     """
   stderr = "eligibility: a.csv, line 1: the header has no \"age\" column\n"
-  expect_run_on(file, CommandResult { exit_code: 2, stderr }, ranked_halls)
+  expect_run(by_age_and_request, file, CommandResult { exit_code: 2, stderr })
 }
 
 test "a header that's good either way is read with commas" with scenarios {
@@ -708,24 +647,13 @@ test "a header that's good either way is read with commas" with scenarios {
     Classified 1 of 1 applicant.
 
     """
-  expect_run_on(file, CommandResult { stdout }, ranked_halls)
+  expect_run(by_age_and_request, file, CommandResult { stdout })
 }
 
 test "two ditto marks don't join two applicants in a file with semicolons" with scenarios {
   file = "name;school;year;age;requests\nAna;Hill High;1;18;\nBen;\";1;17;\nChen;\";2;21;\n"
-  expect_run_on(file, joined_lines(3, 4))
+  expect_run(by_age, file, joined_lines(3, 4))
 }
-
-const by_request = """
-  year: 1..4
-  age: 16..99
-  requests: step-free access, quiet room
-  outcomes: Accessible hall, Quiet house, Waiting list
-  row | year | age | requests | outcome | gives way to
-  access | * | * | step-free access | Accessible hall
-  quiet | * | * | quiet room | Quiet house | access
-  rest | * | * | * | Waiting list | *
-  """
 
 test "a request that spills into the notes isn't lost" with scenarios {
   file = """
@@ -749,7 +677,7 @@ test "a request that spills into the notes isn't lost" with scenarios {
     Classified 2 of 6 applicants.
 
     """
-  expect_run_on(file, CommandResult { exit_code: 3, stdout }, by_request)
+  expect_run(by_request, file, CommandResult { exit_code: 3, stdout })
 }
 
 test "a request that spills past a semicolon into an untitled column isn't lost" with scenarios {
@@ -766,7 +694,7 @@ test "a request that spills past a semicolon into an untitled column isn't lost"
     Classified 1 of 2 applicants.
 
     """
-  expect_run_on(file, CommandResult { exit_code: 3, stdout }, by_request)
+  expect_run(by_request, file, CommandResult { exit_code: 3, stdout })
 }
 
 test "only the ignored cell just after the requests can hold a spilled one" with scenarios {
@@ -789,8 +717,8 @@ test "a row that's commented out with # refuses the table" with scenarios {
   stderr =
     "eligibility: t.table, line 7: a row's name can't start with #: a comment starts with //\n"
   table = by_request.replace("quiet |", "  #quiet |")
-  file = "name,year,age,requests\nEli,2,19,quiet room\n"
-  expect_run_on(file, CommandResult { exit_code: 2, stderr }, table)
+  file = header + "Eli,2,19,quiet room\n"
+  expect_run(table, file, CommandResult { exit_code: 2, stderr })
 }
 
 test "a repeated name is pointed out, and changes no outcome" with scenarios {
@@ -817,7 +745,7 @@ test "a repeated name is pointed out, and changes no outcome" with scenarios {
     Classified 6 of 6 applicants.
 
     """
-  expect_run_on(file, CommandResult { stdout }, by_request.replace("quiet |", "quiet #2 |"))
+  expect_run(by_request.replace("quiet |", "quiet #2 |"), file, CommandResult { stdout })
 }
 
 test "an invalid applicant's name can be a repeat, but a blank one can't" with scenarios {
@@ -840,7 +768,7 @@ test "an invalid applicant's name can be a repeat, but a blank one can't" with s
     Classified 1 of 4 applicants.
 
     """
-  expect_run_on(file, CommandResult { exit_code: 3, stdout }, by_request)
+  expect_run(by_request, file, CommandResult { exit_code: 3, stdout })
 }
 
 const needs = List.filled_by(25, at => "need{at + 1}")
@@ -870,7 +798,8 @@ test "25 needs pass with their letters declared first" with scenarios {
     Classified 3 of 3 applicants.
 
     """
-  expect_run_by(policy((letters + needs).join(", "), rows), people, CommandResult { stdout })
+  table = table_with(rows, requests: (letters + needs).join(", "))
+  expect_run(table, header + people, CommandResult { stdout })
 }
 
 test "25 needs leave one gap with each letter declared before its need" with scenarios {
@@ -884,7 +813,7 @@ test "25 needs leave one gap with each letter declared before its need" with sce
     The table fails: 1 gap and 0 conflicts. Nobody was classified.
 
     """
-  expect_run_by(policy(requests, rows_for_needs()), none, CommandResult { exit_code: 1, stdout })
+  expect_run(table_with(rows_for_needs(), requests), none, CommandResult { exit_code: 1, stdout })
 }
 
 test "a reason gives the codes of the characters outside ASCII" with scenarios {
@@ -911,7 +840,7 @@ test "a reason gives the codes of the characters outside ASCII" with scenarios {
     Classified 1 of 7 applicants.
 
     """
-  expect_run_by(by_request, people, CommandResult { exit_code: 3, stdout })
+  expect_run(by_request, header + people, CommandResult { exit_code: 3, stdout })
 }
 
 table Glyph  | text: Str   | code: Str? {
@@ -942,9 +871,9 @@ test "whatever value isn't recognized, its characters outside ASCII are given, o
     e | * | * | * | Main hall | {value}
     """
   with_tool(() => {
-    write_file("t.table", policy("café", "all | * | * | * | Main hall"))
-    write_file("a.csv", "name,year,age,requests\nÅ,{value},18,\nÉ,1,{value},\nÖ,1,18,café;{value}")
-    write_file("bad.table", policy("café", rows))
+    write_file("t.table", table_with("all | * | * | * | Main hall", requests: "café"))
+    write_file("a.csv", header + "Å,{value},18,\nÉ,1,{value},\nÖ,1,18,café;{value}")
+    write_file("bad.table", table_with(rows, requests: "café"))
     (listing, refusal) = (run_command("t.table a.csv").stdout, run_command("bad.table").stderr)
     for message in listing.lines()[1..4] + refusal.lines()[..5] {
       expect message.cut_text("; it has ").1 == ending
