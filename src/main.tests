@@ -85,3 +85,12 @@ test "nobody is classified from a file that can't be read" with scenarios {
       == CommandResult { exit_code: 2, stderr: "eligibility: x: no such file or folder\n" }
   })
 }
+
+test "both files have to be UTF-8" with scenarios {
+  arguments = each("latin1", "housing.table latin1")
+  with_tool(() => {
+    write_file("latin1", ['Z', 'o', 0xeb, '\n'])
+    expect run_command(arguments)
+      == CommandResult { exit_code: 2, stderr: "eligibility: latin1: it isn't UTF-8 text\n" }
+  })
+}

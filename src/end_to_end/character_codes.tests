@@ -67,3 +67,28 @@ test "whatever value isn't recognized, its characters outside ASCII are given, o
     }
   })
 }
+
+test "a no-break space in the table's own name for a request gets no code" with scenarios {
+  table = by_request.replace("quiet room", "quiet\u{a0}room")
+  people = "Ana,1,18,quiet room\nBen,1,18,quiet\u{a0}room\n"
+  stdout = """
+    The table passes: 3 rows, no gaps and no conflicts.
+    Ana (line 2): NOT CLASSIFIED: the request "quiet room" isn't declared (the table has step-free access, quiet\u{a0}room)
+    Ben (line 3): Quiet house, by row quiet; set aside: rest
+    Classified 1 of 2 applicants.
+
+    """
+  expect_run(table, header + people, CommandResult { exit_code: 3, stdout })
+}
+
+test "a row with several mistakes is given the first, with its codes" with scenarios {
+  table = by_request.replace("access | * | *", "access | 5 | *")
+    + "\nquiet | * | * | * | Quiet\u{a0}house | nobody\n"
+  outcomes = "Accessible hall, Supervised hall, Family flats, Quiet house, Main hall, Waiting list"
+  stderr = """
+    eligibility: t.table, line 6: year 5 isn't declared (the table has 1..4)
+    eligibility: t.table, line 9: the outcome "Quiet\u{a0}house" isn't declared (the table has {outcomes}); it has U+00A0
+
+    """
+  expect_run(table, none, CommandResult { exit_code: 2, stderr })
+}

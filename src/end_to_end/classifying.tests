@@ -2,7 +2,8 @@
 import server/scenarios { CommandResult, run_command, write_file }
 import ../groups { Applicant }
 import ../small_world { Rule, all_applicants, made_sound, table_text }
-import ./harness { header, housing, with_tool }
+import ./harness { expect_run, header, housing, with_tool }
+import ./sample_tables { by_request }
 
 // What the model says after an applicant's name.
 fn expected_answer(rules: [Rule], applicant: Applicant) -> Text {
@@ -124,4 +125,46 @@ test "each row of the file gets its own line, and the count and exit code agree"
     expect run_command("made.table some.csv")
       == CommandResult { exit_code: if valid == total { 0 } else { 3 }, stdout: expected }
   })
+}
+
+test "an applicant with several faults is given the first reason" with scenarios {
+  table = """
+    \u{feff}// Halls
+    outcomes: Foundation house, Main hall
+    requests:
+    age: 16..99
+    year: 6, 0..4
+
+    row | year | age | requests | outcome
+    new | 0 | * | * | Foundation house
+      // Everyone else
+    others | 1.. | * | * | Main hall
+    """
+  people = """
+    Ana,0,16,
+    Ben,6,099,
+    Cy,5,15,sauna
+    Di,1,15,sauna
+    Ed,1,18,sauna
+    Fay,5,x,
+    ,x,x,
+    """
+  stdout = """
+    The table passes: 2 rows, no gaps and no conflicts.
+    Ana (line 2): Foundation house, by row new
+    Ben (line 3): Main hall, by row others
+    Cy (line 4): NOT CLASSIFIED: year 5 isn't declared (the table has 0..4, 6)
+    Di (line 5): NOT CLASSIFIED: age 15 isn't declared (the table has 16..99)
+    Ed (line 6): NOT CLASSIFIED: the request "sauna" isn't declared (the table has none)
+    Fay (line 7): NOT CLASSIFIED: can't read the age "x" as a whole number
+    Someone (line 8): NOT CLASSIFIED: the name is blank
+    Classified 2 of 7 applicants.
+
+    """
+  expect_run(table.replace("\n", "\r\n"), header + people, CommandResult { exit_code: 3, stdout })
+}
+
+test "a file with no applicants is a success" with scenarios {
+  stdout = "The table passes: 3 rows, no gaps and no conflicts.\nClassified 0 of 0 applicants.\n"
+  expect_run(by_request, header + ",,,\n", CommandResult { stdout })
 }

@@ -68,3 +68,14 @@ test "an invalid applicant's name can be a repeat, but a blank one can't" with s
     """
   expect_run(by_request, file, CommandResult { exit_code: 3, stdout })
 }
+
+test "#Bo is an applicant, and isn't a repeat of Bo" with scenarios {
+  stdout = """
+    The table passes: 3 rows, no gaps and no conflicts.
+    #Bo (line 2): Waiting list, by row rest
+    Bo (line 3): Quiet house, by row quiet; set aside: rest
+    Classified 2 of 2 applicants.
+
+    """
+  expect_run(by_request, header + "#Bo,1,18,\nBo,1,18,quiet room\n", CommandResult { stdout })
+}

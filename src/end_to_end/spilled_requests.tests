@@ -60,3 +60,23 @@ test "only the ignored cell just after the requests can hold a spilled one" with
     expect run_command("t.table a.csv").stdout.lines()[1] == line
   })
 }
+
+test "a request that's further along or misspelled is missed, and an undeclared one comes first"
+    with scenarios {
+  file = """
+    name,year,age,requests,notes,more
+    Bo,1,18,quiet room,,step-free access
+    Cy,2,19,,Quiet room,
+    Di,2,19,sauna,quiet room,
+
+    """
+  stdout = """
+    The table passes: 3 rows, no gaps and no conflicts.
+    Bo (line 2): Quiet house, by row quiet; set aside: rest
+    Cy (line 3): Waiting list, by row rest
+    Di (line 4): NOT CLASSIFIED: the request "sauna" isn't declared (the table has step-free access, quiet room)
+    Classified 2 of 3 applicants.
+
+    """
+  expect_run(by_request, file, CommandResult { exit_code: 3, stdout })
+}
