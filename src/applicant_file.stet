@@ -6,10 +6,10 @@ part applicant_file/separator, applicant_file/stray_quotes
 import csv
 import system
 import unicode
-import ./cells { Mistake }
+import ./cells
 import ./groups { Applicant }
 import ./meaning
-import ./table_file { LineMistake }
+import ./mistakes { LineMistake, Mistake, non_ascii_note }
 
 // `after_requests` is the cell just after the requests, if that column is an ignored one. An
 // unquoted separator can spill a request into it.
@@ -74,9 +74,7 @@ fn read_with(text: Str, separator: csv.Separator) -> List<Entry> {
     fail LineMistake { line: 1, message: "the file has no header" }
   }
 
-  columns = find_columns(reader.row, separator) catch e {
-    fail LineMistake { line: reader.line, message: e.message }
-  }
+  columns = find_columns(reader.row, separator) catch e { fail e.on_line(reader.line) }
 
   joined = find_joined_row(text.lines(), columns)
   var entries = List<Entry>()

@@ -2,25 +2,12 @@
 import unicode
 import ./groups { Group }
 import ./meaning
+import ./mistakes { Mistake, non_ascii_note, undeclared_name, undeclared_number }
 import ./numbers { Numbers, Span }
 import ./tables { GivesWayTo }
 
-pub data Mistake { message: Text }
-
 pub const any_value = "*"
 const absent_prefix = "no "
-
-// Ends a message about a value that isn't recognized, but may look just like one that is. It's
-// empty if the value is all ASCII.
-pub fn non_ascii_note(value: Str) -> Text {
-  var codes = Set<Int>()
-  for char in value.chars {
-    if Int(char) > 0x7f { codes.add(Int(char)) }
-  }
-
-  if codes.is_empty() { return "" }
-  "; it has " + codes.keys().map(code => "U+{code.hex(4).upper_ascii()}").join(", ")
-}
 
 pub fn split_trimmed(text: Str, separator: Ascii) -> List<Str> {
   claim result == meaning.pieces(text, separator)
@@ -149,17 +136,6 @@ fn read_span(item: Str, attribute: Str, declared: Numbers) -> Span {
   }
 
   Span { first: first else Int.min_value(), last: last else Int.max_value() }
-}
-
-pub fn undeclared_number(attribute: Str, number: Int, declared: Numbers) -> Mistake {
-  Mistake { message: "{attribute} {number} isn't declared (the table has {declared})" }
-}
-
-pub fn undeclared_name(kind: Str, name: Str, declared: Set<Text>) -> Mistake {
-  known = if declared.is_empty() { "none" } else { declared.keys().join(", ") }
-  Mistake {
-    message: "the {kind} \"{name}\" isn't declared (the table has {known}){non_ascii_note(name)}",
-  }
 }
 
 // Reads a condition on requests, and returns those that it requires and those that it allows.

@@ -1,9 +1,9 @@
 // Words the listing of applicants. Who gets an outcome is decided in screening.stet.
 import ./applicant_file { Entry }
+import ./characters { printable }
 import ./citations { cite, names_of }
 import ./decisions { Checked, Decision }
 import ./groups { Applicant }
-import ./meaning
 import ./repeats { Repeat }
 import ./screening { can_be_classified }
 import ./tables { Table }
@@ -115,24 +115,4 @@ fn line_for_repeat(repeat: Repeat) -> Text {
 
   numbers = repeat.lines.map(line => "{line}").join(", ")
   printable("Repeated name: {repeat.name} (lines {numbers})") + "\n"
-}
-
-spec fn without_strays(chars: [Char]) -> [Char] {
-  chars.map(char => if meaning.is_stray(char) { '\u{fffd}' } else { char })
-}
-
-// Replaces control characters with U+FFFD, apart from tabs, which a table's names may have.
-fn printable(text: Str) -> Text {
-  claim result.chars.remaining() == without_strays(text.chars.remaining())
-  claim not result.has('\n')
-
-  var shown = ""
-  for char in text.chars {
-    invariant shown.chars.remaining() + without_strays(_rest.chars.remaining())
-      == without_strays(text.chars.remaining())
-
-    shown.push_char(if char == '\t' or not char.is_unsafe_to_print() { char } else { '\u{fffd}' })
-  }
-
-  shown
 }

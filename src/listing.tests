@@ -1,4 +1,4 @@
-import ./cells { Mistake }
+import ./mistakes { Mistake }
 import ./small_world { preamble }
 import ./table_file
 

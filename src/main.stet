@@ -5,9 +5,10 @@ import system
 import ./applicant_file
 import ./decisions { Checked }
 import ./listing
+import ./mistakes { LineMistake }
 import ./report
 import ./screening { can_be_classified }
-import ./table_file { LineMistake }
+import ./table_file
 
 // Checks a housing decision table for gaps and conflicts, and classifies applicants if it has none.
 data Options {

@@ -1,8 +1,8 @@
 // Decides who in the file of applicants can be classified, and gives the reason for anyone else.
 import ./applicant_file { Entry }
-import ./cells { Mistake }
 import ./decisions { Checked, Decision }
 import ./groups { Applicant, Group }
+import ./mistakes { Mistake, undeclared_name, undeclared_number }
 import ./tables { Table }
 
 // Being valid only means having values that the table declares. The entry also has to be readable,
@@ -44,14 +44,14 @@ fn is_spilled_request(next_cell: Text, applicant: Applicant, everyone: Group) ->
 
 fn why_invalid(applicant: Applicant, everyone: Group) -> Mistake {
   if not everyone.years.has(applicant.year) {
-    return cells.undeclared_number("year", applicant.year, everyone.years)
+    return undeclared_number("year", applicant.year, everyone.years)
   }
 
   if not everyone.ages.has(applicant.age) {
-    return cells.undeclared_number("age", applicant.age, everyone.ages)
+    return undeclared_number("age", applicant.age, everyone.ages)
   }
 
   request = applicant.requests.keys().first_where(name => not everyone.allowed.has(name))
     else panic("an invalid applicant has an undeclared value")
-  cells.undeclared_name("request", request, everyone.allowed)
+  undeclared_name("request", request, everyone.allowed)
 }

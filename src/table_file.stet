@@ -1,12 +1,13 @@
 // Reads a table's file: four declarations, a header, and then a row on each line.
 import unicode
-import ./cells { Mistake }
+import ./cells
+import ./characters
 import ./groups { Applicant, Group }
 import ./meaning
+import ./mistakes { LineMistake, Mistake, non_ascii_note, undeclared_name }
 import ./numbers { Numbers }
 import ./tables { Loops, Row, Table }
 
-pub data LineMistake { line: Int, message: Text }
 pub data Unreadable { mistakes: List<LineMistake> }
 
 const header = "row | year | age | requests | outcome"
@@ -148,7 +149,7 @@ fn refuse_stray_text(line: Str) {
       == (line.contains(comment_mark)
         or any later in _rest.chars { later != '\t' and later.is_unsafe_to_print() })
 
-    if char != '\t' and char.is_unsafe_to_print() {
+    if characters.is_stray(char) {
       fail Mistake { message: "there's an invisible character here (U+{Int(char).hex(4)})" }
     }
   }
@@ -367,7 +368,7 @@ fn naming_mistake(row: Row, owners: Map<Text, Owner>) -> Text? {
   for name in names {
     if name == row.name { return "row \"{name}\" can't give way to itself" }
     owner = owners.get(name)
-      else return "there's no row named \"{name}\" to give way to{cells.non_ascii_note(name)}"
+      else return "there's no row named \"{name}\" to give way to{non_ascii_note(name)}"
     if owner.is_fallback {
       return "can't give way to row \"{name}\", which is a fallback"
     }
@@ -422,7 +423,7 @@ fn read_row(line: Line, declared: Declared) -> Row {
   ages = cells.read_numbers(age_cell, "age", declared.everyone.ages)
   (required, allowed) = cells.read_requests(requests_cell, declared.everyone.allowed)
   if not declared.outcomes.has(outcome) {
-    fail cells.undeclared_name("outcome", outcome, declared.outcomes)
+    fail undeclared_name("outcome", outcome, declared.outcomes)
   }
 
   conditions = Group { years, ages, required, allowed }

@@ -62,7 +62,7 @@ spec fn is_applicant_in(applicant: Applicant, row: [[u8]], columns: Columns) -> 
 
 fn read_year_or_age(cell: Str, attribute: Str) -> Int {
   cells.read_number(unicode.trim(cell)) else fail Mistake {
-    message: "can't read the {attribute} \"{cell}\" as a whole number{cells.non_ascii_note(cell)}",
+    message: "can't read the {attribute} \"{cell}\" as a whole number{non_ascii_note(cell)}",
   }
 }
 
