@@ -296,17 +296,14 @@ fn read_rows(lines: [Line], declared: Declared) -> List<Row> {
       if is_faulty(lines, done, declared) { is_reported(lines[done], mistakes) }
     }
 
-    row = read_row(line, declared) catch e {
-      mistakes.push(LineMistake { line: line.number, message: e.message })
-      continue
+    {
+      row = read_row(line, declared)
+      proof owners_show_misuse(lines, at, row, owners)
+      refuse_misused_names(row, owners)
+      rows.push(row)
+    } catch e {
+      mistakes.push(e.on_line(line.number))
     }
-
-    proof owners_show_misuse(lines, at, row, owners)
-    if naming_mistake(row, owners) is some(message) {
-      mistakes.push(LineMistake { line: row.line, message })
-    }
-
-    rows.push(row)
   }
 
   if not mistakes.is_empty() { fail Unreadable { mistakes } }
@@ -357,24 +354,27 @@ proof fn owners_show_misuse(lines: [Line], at: Int, row: Row, owners: Map<Text, 
   }
 }
 
-fn naming_mistake(row: Row, owners: Map<Text, Owner>) -> Text? {
-  claim (result is none) == has_good_names(row, owners)
+fn refuse_misused_names(row: Row, owners: Map<Text, Owner>) {
+  claim succeeds == has_good_names(row, owners)
 
   if owners.get(row.name) is some(first) and first.line != row.line {
-    return "line {first.line} already has a row named \"{row.name}\""
+    fail Mistake { message: "line {first.line} already has a row named \"{row.name}\"" }
   }
 
-  :named(names) = row.gives_way_to else return none
+  :named(names) = row.gives_way_to else return
   for name in names {
-    if name == row.name { return "row \"{name}\" can't give way to itself" }
-    owner = owners.get(name)
-      else return "there's no row named \"{name}\" to give way to{non_ascii_note(name)}"
+    if name == row.name {
+      fail Mistake { message: "row \"{name}\" can't give way to itself" }
+    }
+
+    owner = owners.get(name) else fail Mistake {
+      message: "there's no row named \"{name}\" to give way to{non_ascii_note(name)}",
+    }
+
     if owner.is_fallback {
-      return "can't give way to row \"{name}\", which is a fallback"
+      fail Mistake { message: "can't give way to row \"{name}\", which is a fallback" }
     }
   }
-
-  none
 }
 
 fn Line.sixth_cell(self) -> Str {
@@ -393,40 +393,43 @@ fn read_row(line: Line, declared: Declared) -> Row {
   claim succeeds == is_well_formed(line, declared)
   claim if succeeds { is_row_on(result, line, declared.everyone) }
 
+  written = split_row(line.text, declared.has_sixth_column)
+  name = cells.read_name(written.name, "a row's name")
+  years = cells.read_numbers(written.year, "year", declared.everyone.years)
+  ages = cells.read_numbers(written.age, "age", declared.everyone.ages)
+  (required, allowed) = cells.read_requests(written.requests, declared.everyone.allowed)
+  if not declared.outcomes.has(written.outcome) {
+    fail undeclared_name("outcome", written.outcome, declared.outcomes)
+  }
+
+  conditions = Group { years, ages, required, allowed }
+  gives_way_to = cells.read_gives_way_to(written.gives_way_to)
+  Row { name, line: line.number, conditions, outcome: written.outcome, gives_way_to }
+}
+
+// A sixth cell that's left off is blank.
+data RowCells { name: Str, year: Str, age: Str, requests: Str, outcome: Str, gives_way_to: Str }
+
+// Fails if the line doesn't have the shape of a row.
+fn split_row(line: Str, has_sixth_column: Bool) -> RowCells {
   // This comes first, since the rest of the line may never have been meant as a row.
-  if line.text.starts_with("#") {
+  if line.starts_with("#") {
     fail Mistake {
       message: "a row's name can't start with #: a comment starts with {comment_mark}",
     }
   }
 
-  refuse_stray_text(line.text)
-  parts = cells.split_trimmed(line.text, '|')
-  if parts.size != 5 and not (parts.size == 6 and declared.has_sixth_column) {
-    expected = if declared.has_sixth_column {
-      "5 or 6 cells ({long_header})"
-    } else {
-      "5 cells ({header})"
-    }
-
+  refuse_stray_text(line)
+  parts = cells.split_trimmed(line, '|')
+  if parts.size != 5 and not (parts.size == 6 and has_sixth_column) {
+    expected = if has_sixth_column { "5 or 6 cells ({long_header})" } else { "5 cells ({header})" }
     fail Mistake { message: "expected {expected}, but found {parts.size}" }
   }
 
-  (name_cell, year_cell, age_cell, requests_cell, outcome) =
-    (parts[0], parts[1], parts[2], parts[3], parts[4])
-  if [year_cell, age_cell, requests_cell].any(cell => cell.is_empty()) {
+  (name, year, age, requests, outcome) = (parts[0], parts[1], parts[2], parts[3], parts[4])
+  if [year, age, requests].any(cell => cell.is_empty()) {
     fail Mistake { message: "a condition is blank: write {cells.any_value} for any value" }
   }
 
-  name = cells.read_name(name_cell, "a row's name")
-  years = cells.read_numbers(year_cell, "year", declared.everyone.years)
-  ages = cells.read_numbers(age_cell, "age", declared.everyone.ages)
-  (required, allowed) = cells.read_requests(requests_cell, declared.everyone.allowed)
-  if not declared.outcomes.has(outcome) {
-    fail undeclared_name("outcome", outcome, declared.outcomes)
-  }
-
-  conditions = Group { years, ages, required, allowed }
-  gives_way_to = cells.read_gives_way_to(line.sixth_cell())
-  Row { name, line: line.number, conditions, outcome, gives_way_to }
+  RowCells { name, year, age, requests, outcome, gives_way_to: parts.get(5) else "" }
 }
