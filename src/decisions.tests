@@ -1,10 +1,11 @@
 import random
 import ./ranked_world { Drawn, ranked_table, rows_of, settled, standings, without_loops }
-import ./small_world { Rule, all_applicants, conflicting_pairs, made_sound, table_of }
+import ./small_world { Rule, all_applicants, conflicting_pairs, made_sound, position_of, table_of }
 
-fn checked(rules: [Rule]) -> Checked {
-  :passed(passed) = check(table_of(rules)) else panic("the table should have passed")
-  passed
+// For any test that needs a table which has passed.
+pub fn expect_to_pass(table: Table) -> Checked {
+  :passed(checked) = check(table) else panic("the table should have passed")
+  checked
 }
 
 test "a table passes just when it has no gap and no conflict" (rules: List<Rule>) {
@@ -15,7 +16,8 @@ test "a table passes just when it has no gap and no conflict" (rules: List<Rule>
 
 test "everyone gets the outcome of their rows, in either order" (draft: List<Rule>) {
   rules = made_sound(draft)
-  (forward, backward) = (checked(rules), checked(rules.reversed()))
+  forward = expect_to_pass(table_of(rules))
+  backward = expect_to_pass(table_of(rules.reversed()))
   for applicant in all_applicants() {
     decision = forward.classify(applicant) else panic("the applicant is valid")
     var names = List<Text>()
@@ -32,7 +34,8 @@ test "everyone gets the outcome of their rows, in either order" (draft: List<Rul
 }
 
 test "an invalid applicant gets no outcome" {
-  expect checked(made_sound([])).classify(Applicant { year: 3, age: 18, requests: Set() }) is none
+  checked = expect_to_pass(table_of(made_sound([])))
+  expect checked.classify(Applicant { year: 3, age: 18, requests: Set() }) is none
 }
 
 test "a table passes just when everyone has rows that apply, and they agree" (drawn: List<Drawn>) {
@@ -49,15 +52,14 @@ test "the rows that apply decide, and the rest are set aside, in any order" (
   rules = settled(drawn)
   var rows = rows_of(rules), rng = random.new(seed)
   rng.shuffle(edit rows)
-  :passed(passed) =
-    check(Table.of(small_world.everyone(), rows)) else panic("the table should have passed")
-  in_table_order = rows.map(row => row.line - 6)
+  checked = expect_to_pass(Table.of(small_world.everyone(), rows))
+  in_table_order = rows.map(row => position_of(row))
   for standing in standings(rules) {
-    decision = passed.classify(standing.applicant) else panic("the applicant is valid")
+    decision = checked.classify(standing.applicant) else panic("the applicant is valid")
     expect standing.applying.all(at => rules[at].rule.outcome.name == decision.outcome)
-    expect decision.rows.map(row => row.line - 6)
+    expect decision.rows.map(row => position_of(row))
       == in_table_order.filter(at => standing.applying.has(at))
-    expect decision.set_aside.map(row => row.line - 6)
+    expect decision.set_aside.map(row => position_of(row))
       == in_table_order.filter(at => standing.set_aside.has(at))
   }
 }

@@ -1,6 +1,5 @@
 import random
-import ./numbers { Numbers, Span }
-import ./small_world { Rule, all_applicants, everyone, numbers_of, requests, table_of }
+import ./small_world { Rule, aged, all_applicants, everyone, numbers_of, requests, table_of }
 import ./table_file
 import ./tables { Row }
 
@@ -34,10 +33,6 @@ test "the gaps are in order of year and then age" (rules: List<Rule>) {
 
 test "a table with no rows is one gap" {
   expect find(table_of([])).map(gap => gap.applicants) == [everyone()]
-}
-
-fn aged(first: Int, last: Int) -> Group {
-  Group { ..everyone(), ages: Numbers.of([Span { first, last }]) }
 }
 
 test "one missing age is found in the widest range" {

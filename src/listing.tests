@@ -1,6 +1,11 @@
+import ./decisions { expect_to_pass }
 import ./mistakes { Mistake }
 import ./small_world { preamble }
 import ./table_file
+
+fn hall_for_everyone() -> Checked {
+  expect_to_pass(table_file.read(preamble + "a | * | * | * | hall"))
+}
 
 test "any name that a table accepts is printed as it's written" {
   entries = applicant_file.read("name,year,age,requests\nAnn,1,17,\n")
@@ -9,7 +14,7 @@ test "any name that a table accepts is printed as it's written" {
     name = "a{Char(u32(code))}b"
     text = preamble.replace("flat", name) + "{name} | * | * | * | {name}"
     table = table_file.read(text) catch _ { continue }
-    :passed(checked) = decisions.check(table) else panic("one row covers everyone")
+    checked = expect_to_pass(table)
     expect of(checked, entries).lines[0] == "Ann (line 2): {name}, by row {name}\n"
     accepted += 1
   }
@@ -18,8 +23,7 @@ test "any name that a table accepts is printed as it's written" {
 }
 
 test "an applicant's name can't put a control character in the listing" {
-  :passed(checked) = decisions.check(table_file.read(preamble + "a | * | * | * | hall"))
-    else panic("one row covers everyone")
+  checked = hall_for_everyone()
   for code in 0..0x3001 {
     name = "a{Char(u32(code))}b"
     entry = Entry { line: 2, name, details: :unreadable(Mistake { message: name }) }
@@ -70,7 +74,6 @@ test "each repeated name is pointed out once, with all its lines, and no other i
 
   valid = rows.count(((name, form)) => name is not :blank and form is :valid)
   expected.push("Classified {valid} of {rows.size.with_noun("applicant")}.\n")
-  :passed(checked) = decisions.check(table_file.read(preamble + "a | * | * | * | hall"))
-    else panic("one row covers everyone")
+  checked = hall_for_everyone()
   expect of(checked, applicant_file.read(file)).lines[rows.size..] == expected
 }

@@ -1,5 +1,5 @@
-// Tables in the small world whose rows give way. Its model of giving way is written from the
-// ticket's words, and calls none of the code that it checks.
+// Tables in the small world whose rows give way. Its model of giving way is written from "Letting
+// a row give way" in README.md, and calls none of the code that it checks.
 import ./groups { Applicant }
 import ./small_world { Conditions, Rule, all_applicants }
 import ./tables { Row, Table }
@@ -133,7 +133,7 @@ pub fn long_preamble() -> Text {
 pub fn ranked_text(rules: [Ranked]) -> Text {
   short = small_world.table_text(rules.map(each => each.rule))
   var text = long_preamble()
-  for at, line in short.lines()[5..] {
+  for at, line in short.lines().last_items(rules.size) {
     cell: Text = if rules[at].is_fallback {
       "*"
     } else {

@@ -1,10 +1,12 @@
 // These read the report as an officer would, and judge what it says by the model.
 import unicode
+import ./decisions { expect_to_pass }
 import ./ranked_world {
   Drawn, disputes, ranked_table, settled, standings, stronger_than, without_loops,
 }
 import ./small_world {
-  Conditions, Rule, Wish, all_applicants, conflicting_pairs, preamble, table_of, table_text,
+  Conditions, Rule, Wish, all_applicants, conflicting_pairs, line_of, preamble, table_of,
+  table_text,
 }
 import ./table_file
 
@@ -37,8 +39,8 @@ test "each printed example really has its problem" (rules: List<Rule>) {
       (a, b) = pairs[seen]
       seen += 1
       expect line
-        == "Conflict {seen}: row r{a} (line {a + 6}) gives {rules[a].outcome.name}, "
-          + "but row r{b} (line {b + 6}) gives {rules[b].outcome.name}"
+        == "Conflict {seen}: row r{a} (line {line_of(a)}) gives {rules[a].outcome.name}, "
+          + "but row r{b} (line {line_of(b)}) gives {rules[b].outcome.name}"
       example = example_in(lines[at + 2])
       expect rules[a].conditions.matches(example) and rules[b].conditions.matches(example)
     }
@@ -202,12 +204,11 @@ test "each row that applies to nobody is listed when the table passes" (drawn: L
   var expected = "The table passes: {rules.size.with_noun("row")}, no gaps and no conflicts.\n"
   for at in 0..rules.size {
     if not everyone.any(each => each.applying.has(at)) {
-      expected.add("Row r{at} (line {at + 6}) never applies: it always gives way.\n")
+      expected.add("Row r{at} (line {line_of(at)}) never applies: it always gives way.\n")
     }
   }
 
-  :passed(checked) = decisions.check(ranked_table(rules)) else panic("the table should have passed")
-  expect passed(checked) == expected
+  expect passed(expect_to_pass(ranked_table(rules))) == expected
 }
 
 test "a table with no rows leaves out everyone" {

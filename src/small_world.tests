@@ -9,6 +9,9 @@ pub const years: List<Int> = [1, 2, 4]
 pub const ages: List<Int> = [17, 18, 19, 20]
 pub const requests: List<Text> = ["step-free access", "quiet room", "own bathroom"]
 
+const request_mixes = 1 << requests.size
+pub const applicant_count = years.size * ages.size * request_mixes
+
 pub type Wish = either | required | absent
 
 // Each array has an item for each of the values above.
@@ -47,7 +50,7 @@ pub fn all_applicants() -> List<Applicant> {
   var applicants = List<Applicant>()
   for year in years {
     for age in ages {
-      for bits in 0..8 {
+      for bits in 0..request_mixes {
         var asked = Set<Text>()
         for at, name in requests {
           if ((bits >> at) & 1) == 1 { asked.add(name) }
@@ -79,6 +82,11 @@ pub fn everyone() -> Group {
   }
 }
 
+// Like `everyone`, but with these ages, which may lie outside the small world.
+pub fn aged(first: Int, last: Int) -> Group {
+  Group { ..everyone(), ages: Numbers.of([Span { first, last }]) }
+}
+
 pub fn Conditions.group(self) -> Group {
   Group {
     years: numbers_of(@years()),
@@ -95,7 +103,7 @@ pub fn table_of(rules: [Rule]) -> Table {
   var rows = List<Row>()
   for at, rule in rules {
     conditions = rule.conditions.group()
-    rows.push(Row { name: "r{at}", line: at + 6, conditions, outcome: rule.outcome.name })
+    rows.push(Row { name: "r{at}", line: line_of(at), conditions, outcome: rule.outcome.name })
   }
 
   Table.of(everyone(), rows) catch _ { panic("these rows don't give way") }
@@ -155,6 +163,12 @@ pub const preamble = """
   row | year | age | requests | outcome
 
   """
+
+const first_row_line = preamble.lines().size + 1
+
+// These convert between a row's position among the rules and its line in `table_text`.
+pub fn line_of(position: Int) -> Int { first_row_line + position }
+pub fn position_of(row: Row) -> Int { row.line - first_row_line }
 
 fn numbers_text(chosen: [Int], declared: [Int]) -> Text {
   if chosen == declared { return "*" }

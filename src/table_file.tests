@@ -1,9 +1,10 @@
 import ./ranked_world {
   Drawn, long_preamble, on_loops, ranked_table, ranked_text, with_any_loops, without_loops,
 }
-import ./small_world { Rule, preamble, table_of, table_text }
+import ./small_world { Rule, line_of, preamble, table_of, table_text }
 
-fn mistakes(text: Str) -> List<Text> {
+// Gives each as "LINE: MESSAGE". Either preamble has five lines, so the first row is on line 6.
+fn mistakes_in(text: Str) -> List<Text> {
   _ = read(text) catch e {
     return e.mistakes.map(mistake => "{mistake.line}: {mistake.message}")
   }
@@ -25,16 +26,16 @@ test "comments, blank lines, tabs, CR LF and a byte-order mark are ignored" {
 }
 
 test "each declaration comes once, before the header" {
-  expect mistakes("year: 1\nyear: 2") == ["2: there's already a line for year:"]
+  expect mistakes_in("year: 1\nyear: 2") == ["2: there's already a line for year:"]
   key = each("year", "age", "requests", "outcomes")
   without = preamble.lines().filter(line => not line.starts_with(key)).join("\n")
-  expect mistakes(without) == ["4: a line for {key}: has to come before the header"]
+  expect mistakes_in(without) == ["4: a line for {key}: has to come before the header"]
 }
 
 test "the header is required, with its columns in order" {
-  expect mistakes(each("", "year: 1\n"))
+  expect mistakes_in(each("", "year: 1\n"))
     == ["1: the table ends without its header: row | year | age | requests | outcome"]
-  expect mistakes(each("row | age | year | requests | outcome", "height: 1", "year"))
+  expect mistakes_in(each("row | age | year | requests | outcome", "height: 1", "year"))
     == ["1: expected year:, age:, requests:, outcomes: or the header: {header}"]
 }
 
@@ -51,7 +52,7 @@ test "every faulty row is reported" {
     g | * | * | * | hall // for now
     h\u{1b} | * | * | * | hall
     """
-  expect mistakes(preamble + rows) == [
+  expect mistakes_in(preamble + rows) == [
     "7: line 6 already has a row named \"a\"",
     "8: expected 5 cells (row | year | age | requests | outcome), but found 4",
     "9: a condition is blank: write * for any value",
@@ -67,7 +68,7 @@ test "every faulty row is reported" {
 
 test "a line that starts with # is told how a comment starts, whatever else is on it" {
   line = each("#", "# Minors", "\u{a0}# b | 3 | * | * | hall", "#b | * | * | * | hall // for now")
-  expect mistakes(preamble + "{line}\na | * | * | * | tent") == [
+  expect mistakes_in(preamble + "{line}\na | * | * | * | tent") == [
     "6: a row's name can't start with #: a comment starts with //",
     "7: the outcome \"tent\" isn't declared (the table has hall, flat)",
   ]
@@ -75,26 +76,26 @@ test "a line that starts with # is told how a comment starts, whatever else is o
 
 test "a request or an outcome may start with #" {
   declarations = preamble.replace("quiet room", "#1").replace("flat", "#2")
-  expect mistakes(declarations + "a | * | * | #1 | #2").is_empty()
+  expect mistakes_in(declarations + "a | * | * | #1 | #2").is_empty()
 }
 
 test "a mistake above the rows is reported alone" {
   text = preamble.replace("17..20", "17..") + "a | 3 | * | * | hall\n"
-  expect mistakes(text) == ["2: a declared range needs both its ends, unlike 17.."]
+  expect mistakes_in(text) == ["2: a declared range needs both its ends, unlike 17.."]
 }
 
 test "a declaration can't end in a comment" {
-  expect mistakes(preamble.replace("flat", "flat // for now"))
+  expect mistakes_in(preamble.replace("flat", "flat // for now"))
     == ["4: a comment needs a line of its own"]
 }
 
 test "a comment may have tabs and direction marks" {
-  expect mistakes("//\tHalls\u{200f} and flats\n{preamble}").is_empty()
+  expect mistakes_in("//\tHalls\u{200f} and flats\n{preamble}").is_empty()
 }
 
 test "a row isn't lost in the comment above it" {
   rows = "all | * | * | * | hall\n// Minors\u{2028}minors | * | 17 | * | flat\n"
-  expect mistakes(preamble + rows) == ["7: there's an invisible character here (U+2028)"]
+  expect mistakes_in(preamble + rows) == ["7: there's an invisible character here (U+2028)"]
 }
 
 test "whatever ends one of its lines, a table is refused or keeps all its rows" {
@@ -112,7 +113,7 @@ test "whatever ends one of its lines, a table is refused or keeps all its rows" 
 }
 
 test "a repeated name is reported even if its first row is faulty" {
-  expect mistakes(preamble + "a | 3 | * | * | hall\na | * | * | * | hall\n") == [
+  expect mistakes_in(preamble + "a | 3 | * | * | hall\na | * | * | * | hall\n") == [
     "6: year 3 isn't declared (the table has 1..2, 4)",
     "7: line 6 already has a row named \"a\"",
   ]
@@ -137,8 +138,8 @@ test "a table with the sixth column reads as it was meant" (drawn: List<Drawn>) 
   expect read(ranked_text(rules)) == ranked_table(rules)
 }
 
-test "a sixth cell is still a mistake under the old header" {
-  expect mistakes(preamble + "a | * | * | * | hall\nb | * | * | * | hall |{each("", "*", "a")}")
+test "a sixth cell is a mistake under the five-column header" {
+  expect mistakes_in(preamble + "a | * | * | * | hall\nb | * | * | * | hall |{each("", "*", "a")}")
     == ["7: expected 5 cells (row | year | age | requests | outcome), but found 6"]
 }
 
@@ -158,7 +159,7 @@ test "a row that names the wrong row is reported with the other faulty rows" {
     j    | * | * | * | hall | e
     """
   cell_count = "expected 5 or 6 cells (row | year | age | requests | outcome | gives way to)"
-  expect mistakes(long_preamble() + rows) == [
+  expect mistakes_in(long_preamble() + rows) == [
     "6: row \"a\" can't give way to itself",
     "7: can't give way to row \"rest\", which is a fallback",
     "8: there's no row named \"A\" to give way to",
@@ -174,15 +175,15 @@ test "a row that names the wrong row is reported with the other faulty rows" {
 
 test "each row on a loop is reported, unless some row is faulty" (drawn: List<Drawn>) {
   rules = with_any_loops(drawn)
-  expect mistakes(ranked_text(rules)) == on_loops(rules)
-    .map(at => "{at + 6}: row \"r{at}\" gives way in a loop that leads back to it")
-  expect mistakes(ranked_text(rules) + "x | * | * | * | hall | y")
-    == ["{rules.size + 6}: there's no row named \"y\" to give way to"]
+  expect mistakes_in(ranked_text(rules)) == on_loops(rules)
+    .map(at => "{line_of(at)}: row \"r{at}\" gives way in a loop that leads back to it")
+  expect mistakes_in(ranked_text(rules) + "x | * | * | * | hall | y")
+    == ["{line_of(rules.size)}: there's no row named \"y\" to give way to"]
 }
 
 test "a row between two loops isn't on either" {
   rows =
     ["a | b", "b | a, c", "c | d", "d | e", "e | d"].map(row => row.replace("|", "|*|*|*|hall|"))
-  expect mistakes(long_preamble() + rows.join("\n")).map(each => copy each.cut(':').0)
+  expect mistakes_in(long_preamble() + rows.join("\n")).map(each => copy each.cut(':').0)
     == ["6", "7", "9", "10"]
 }

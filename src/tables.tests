@@ -1,8 +1,8 @@
 import ./ranked_world { Drawn, on_loops, rows_of, with_any_loops, without_loops }
-import ./small_world { everyone }
+import ./small_world { everyone, position_of }
 
 fn refused_rows(rows: [Row]) -> List<Int> {
-  _ = Table.of(everyone(), rows) catch e { return e.rows.map(row => row.line - 6) }
+  _ = Table.of(everyone(), rows) catch e { return e.rows.map(row => position_of(row)) }
   []
 }
 

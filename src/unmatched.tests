@@ -1,5 +1,4 @@
-import ./numbers { Numbers, Span }
-import ./small_world { Conditions, Wish, all_applicants, everyone, simplicity }
+import ./small_world { Conditions, Wish, aged, all_applicants, everyone, simplicity }
 
 fn borrowed(groups: [Group]) -> List<read Group> {
   var rows = List<read Group>()
@@ -80,8 +79,4 @@ test "one unmatched age is found in the widest range" {
   rows = [aged(0, missing - 1), aged(missing + 1, top)]
   expect simplest(aged(0, top), borrowed(rows))
     == Applicant { year: 1, age: missing, requests: Set() }
-}
-
-fn aged(first: Int, last: Int) -> Group {
-  Group { ..everyone(), ages: Numbers.of([Span { first, last }]) }
 }

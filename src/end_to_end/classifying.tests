@@ -1,7 +1,7 @@
 // Each applicant's line, the count and the exit code.
 import server/scenarios { CommandResult, run_command, write_file }
 import ../groups { Applicant }
-import ../small_world { Rule, all_applicants, made_sound, table_text }
+import ../small_world { Rule, all_applicants, applicant_count, made_sound, table_text }
 import ./harness { expect_run, header, housing, with_tool }
 import ./sample_tables { by_request }
 
@@ -20,7 +20,7 @@ fn expected_answer(rules: [Rule], applicant: Applicant) -> Text {
 
 // With only two names, most files have applicants who share one.
 type Name = ann | bo
-type Position = Int where 0 <= it < 96
+type Position = Int where 0 <= it < applicant_count
 type Flaw = undeclared_year | undeclared_age | undeclared_request | bad_age | no_name | short_row
 data Application { name: Name, position: Position, flaw: Flaw?, is_repeated: Bool }
 
@@ -84,7 +84,7 @@ test "the whole output matches the model, for every applicant" (draft_rules: Lis
     expected.add("A{at} (line {at + 2}): {expected_answer(rules, applicant)}\n")
   }
 
-  expected.add("Classified 96 of 96 applicants.\n")
+  expected.add("Classified {applicant_count} of {applicant_count} applicants.\n")
   with_tool(() => {
     write_file("made.table", table_text(rules))
     write_file("all.csv", file)

@@ -1,6 +1,7 @@
 // Tables whose rows give way to others.
 import server/scenarios { CommandResult, run_command, write_file }
 import ../ranked_world { Drawn, Standing, ranked_text, settled, standings }
+import ../small_world { applicant_count }
 import ./harness { expect_run, header, with_tool }
 import ./sample_tables { table_with }
 
@@ -75,13 +76,14 @@ test "with rows that give way, each applicant's line matches the model" (drawn: 
     expected.add("\n")
   }
 
-  expected.add("Repeated name: A (lines {List.filled_by(96, at => "{at + 2}").join(", ")})\n")
+  lines = List.filled_by(applicant_count, at => "{at + 2}").join(", ")
+  expected.add("Repeated name: A (lines {lines})\n")
+  expected.add("Classified {applicant_count} of {applicant_count} applicants.\n")
   with_tool(() => {
     write_file("made.table", ranked_text(rules))
     write_file("all.csv", file)
     verdict = run_command("made.table").stdout
-    expect run_command("made.table all.csv")
-      == CommandResult { stdout: "{verdict}{expected}Classified 96 of 96 applicants.\n" }
+    expect run_command("made.table all.csv") == CommandResult { stdout: verdict + expected }
   })
 }
 

@@ -1,4 +1,5 @@
-// Tables for the tests in this folder. Each has its header on line 5.
+// Tables for the tests in this folder. Four declarations and the header put the first row on
+// line 6.
 
 fn declarations(requests: Str) -> Text {
   """
