@@ -129,6 +129,17 @@ spec fn divides(cut: Cut, group: Group) -> Bool {
   }
 }
 
+// The choice has three steps, none of which depends on the order of the rows.
+// 1. Vote. The rows with the fewest unsettled conditions come closest to covering the group, so a
+//    cut on one of their attributes settles a side soonest. Each votes for all of its own. Ties go
+//    to the year, then the age, and then the requests as they were declared.
+// 2. Put a prerequisite first. If some rows require the favorite request and others rule it out,
+//    but all those rows have the same unsettled condition on another request, then the favorite
+//    only matters on one side of that one. The cut is on that prerequisite, or its other side would
+//    be searched twice. Of several, it's the one that most rows mention, since it may be a
+//    prerequisite of the rest, and then the first that was declared.
+// 3. Place the cut. A request parts those who make it from those who don't. Years and ages are cut
+//    at the middle one of the places where the rows' ranges start or end.
 fn choose(group: Group, rows: [read Group]) -> Cut {
   proved require all_cover_part(rows, group)
   claim divides(result, group)
@@ -145,38 +156,17 @@ fn choose(group: Group, rows: [read Group]) -> Cut {
     }
   }
 
-  match elected_attribute(group, rows) {
+  favorite = most_voted(group, rows)
+  attribute = prerequisite_of(favorite, group, rows) else favorite
+  match attribute {
     :year => :after_year(middle_edge(group.years, rows.flat_map(row => row.years.spans)))
     :age => :after_age(middle_edge(group.ages, rows.flat_map(row => row.ages.spans)))
-    :request(name) => :on_request(governing_request(name, group, rows))
+    :request(name) => :on_request(name)
   }
 }
 
-// With the rows `need, letter` and `need, no letter`, the letter only matters to those who have the
-// need. A cut on the letter would search everyone else twice, so this gives the need in its place.
-fn governing_request(name: Text, group: Group, rows: [read Group]) -> Text {
-  claim result == name or divides(:on_request(result), group)
-
-  concerned = rows.filter(row => mentions(row, name))
-  if all_agree_on(concerned, name) { return name }
-  shared = group.allowed.keys()
-    .filter(other => not group.required.has(other) and all_agree_on(concerned, other))
-
-  // One of these may govern another in turn, and then more rows mention it.
-  shared.max_by(other => rows.count(row => mentions(row, other))) else name
-}
-
-inline fn mentions(row: Group, name: Text) -> Bool {
-  row.required.has(name) or not row.allowed.has(name)
-}
-
-fn all_agree_on(rows: [read Group], name: Text) -> Bool {
-  rows.all(row => row.required.has(name)) or rows.all(row => not row.allowed.has(name))
-}
-
-// The rows that come closest to covering the group vote on what to cut, since that settles one side
-// soonest. Ties go by the attribute, so that the order of the rows makes no difference.
-fn elected_attribute(group: Group, rows: [read Group]) -> Attribute {
+// Step 1 of `choose`.
+fn most_voted(group: Group, rows: [read Group]) -> Attribute {
   proved require all_cover_part(rows, group)
   claim never panics
   claim is_candidate(result, group, rows)
@@ -246,7 +236,7 @@ fn unsettled_attributes(group: Group, row: Group) -> List<Attribute> {
   attributes
 }
 
-// Year comes first, then age, and then the requests as they were declared.
+// The lowest wins a tied vote.
 fn tie_break(group: Group, attribute: Attribute) -> Int {
   match attribute {
     :year => -2
@@ -255,11 +245,33 @@ fn tie_break(group: Group, attribute: Attribute) -> Int {
   }
 }
 
+// Step 2 of `choose`.
+fn prerequisite_of(favorite: Attribute, group: Group, rows: [read Group]) -> Attribute? {
+  claim if result is some(found) {
+    found is :request(name) and divides(:on_request(name), group)
+  }
+
+  :request(name) = favorite else return none
+  concerned = rows.filter(row => mentions(row, name))
+  if all_agree_on(concerned, name) { return none }
+  prerequisites = group.allowed.keys()
+    .filter(other => not group.required.has(other) and all_agree_on(concerned, other))
+  Attribute.request(try prerequisites.max_by(other => rows.count(row => mentions(row, other))))
+}
+
+inline fn mentions(row: Group, name: Text) -> Bool {
+  row.required.has(name) or not row.allowed.has(name)
+}
+
+fn all_agree_on(rows: [read Group], name: Text) -> Bool {
+  rows.all(row => row.required.has(name)) or rows.all(row => not row.allowed.has(name))
+}
+
 spec fn ends_inside(span: Span, numbers: Numbers) -> Bool {
   numbers.surrounds(span.first - 1) or numbers.surrounds(span.last)
 }
 
-// Of the places inside `numbers` where a span starts or ends, returns the middle one.
+// Step 3 of `choose`, for years and ages. Only the places inside `numbers` count.
 fn middle_edge(numbers: Numbers, spans: [Span]) -> Edge {
   proved require any span in spans { ends_inside(span, numbers) }
   claim never panics
