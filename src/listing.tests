@@ -72,8 +72,8 @@ test "each repeated name is pointed out once, with all its lines, and no other i
     }
   }
 
-  valid = rows.count(((name, form)) => name is not :blank and form is :valid)
-  expected.push("Classified {valid} of {rows.size.with_noun("applicant")}.\n")
+  classified = rows.count(((name, form)) => name is not :blank and form is :valid)
+  expected.push("Classified {classified} of {rows.size.with_noun("applicant")}.\n")
   checked = hall_for_everyone()
   expect of(checked, applicant_file.read(file)).lines[rows.size..] == expected
 }

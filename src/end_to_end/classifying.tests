@@ -46,7 +46,7 @@ fn row_and_line(application: Application, rules: [Rule]) -> (Text, Text, Text) {
   (row, if flaw is :no_name { "Someone" } else { name }, "NOT CLASSIFIED: {reason}")
 }
 
-test "an invalid applicant is listed with the reason, and the rest are classified" with scenarios {
+test "whoever can't be classified is listed with the reason, and stops nobody else" with scenarios {
   rows = "A,5,18,\nB,1,15,\nC,1,18,sauna\nD,one,18,\n,1,18,\n\"E\n\u{1b}\",4,99,\n"
   expected = """
     The table passes: 6 rows, no gaps and no conflicts.
@@ -97,7 +97,7 @@ test "each row of the file gets its own line, and the count and exit code agree"
   applications: List<Application>,
 ) with scenarios {
   rules = made_sound(draft_rules)
-  var file: Text = header, total = 0, valid = 0
+  var file: Text = header, total = 0, classified = 0
   var lines_by_name = Map<Text, List<Text>>()
   var expected =
     "The table passes: {rules.size.with_noun("row", "rows")}, no gaps and no conflicts.\n"
@@ -105,7 +105,7 @@ test "each row of the file gets its own line, and the count and exit code agree"
     (row, name, answer) = row_and_line(application, rules)
     for _ in 0..1 + Int(application.is_repeated) {
       total += 1
-      if application.flaw is none { valid += 1 }
+      if application.flaw is none { classified += 1 }
       file.add("{row}\n")
       expected.add("{name} (line {total + 1}): {answer}\n")
       if application.flaw != :no_name { lines_by_name.get_or_insert(name, []).push("{total + 1}") }
@@ -118,12 +118,12 @@ test "each row of the file gets its own line, and the count and exit code agree"
     }
   }
 
-  expected.add("Classified {valid} of {total} applicant{if total == 1 { "" } else { "s" }}.\n")
+  expected.add("Classified {classified} of {total} applicant{if total == 1 { "" } else { "s" }}.\n")
   with_tool(() => {
     write_file("made.table", table_text(rules))
     write_file("some.csv", file)
     expect run_command("made.table some.csv")
-      == CommandResult { exit_code: if valid == total { 0 } else { 3 }, stdout: expected }
+      == CommandResult { exit_code: if classified == total { 0 } else { 3 }, stdout: expected }
   })
 }
 

@@ -46,7 +46,7 @@ test "a repeated name is pointed out, and changes no outcome" with scenarios {
   expect_run(by_request.replace("quiet |", "quiet #2 |"), file, CommandResult { stdout })
 }
 
-test "an invalid applicant's name can be a repeat, but a blank one can't" with scenarios {
+test "an unclassified applicant's name can be a repeat, but a blank one can't" with scenarios {
   file = """
     name,year,age,requests,notes
     Bo,1,18,quiet room,step-free access

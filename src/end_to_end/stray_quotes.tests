@@ -32,7 +32,7 @@ test "stray quotes below a real note don't swallow the applicants between them" 
   expect_run(by_age, file, joined_lines(4, 6))
 }
 
-test "joined applicants refuse the file even if their row would be invalid" with scenarios {
+test "joined applicants refuse the file even if their row is faulty anyway" with scenarios {
   file = header + "Ana,1,18,\nBen,\", 17 ,\nChen,\", 21 ,\nDara,2,21,\n"
   expect_run(by_age, file, joined_lines(3, 4))
 }
