@@ -28,12 +28,10 @@
 
 ## Other rules that a user would notice
 
-### Both files
-- Both files are UTF-8. A byte-order mark and CR LF line endings are accepted.
-- Years and ages are whole numbers from 0 up. Decided by the owner: a foundation year can be year 0.
-- Names are compared exactly, including their case.
-
 ### A table
+- Years and ages are whole numbers from 0 up, as an applicant's are. Decided by the owner: a foundation
+  year can be year 0.
+- Names are compared exactly, including their case.
 - A declaration may have holes, as in `1..4, 6`, but each of its ranges needs both ends. `requests:`
   may be left empty.
 - Every number, request and outcome that a row names has to be declared. A range may step over a
@@ -51,9 +49,7 @@
   name, it means the first of them.
 
 ### The check and its report
-- Decided by the owner: any mix of the declared requests is valid, so a table has to cover every mix.
 - Decided by the owner: the check never gives up at a limit.
-- A gap's example, like a conflict's, has the lowest year, then the lowest age, then the fewest requests.
 - "Asks for nothing" means no requests. In a `Who:` line or an example, a request is shown in quotes
   if it's called `nothing`, has the word `or` or starts with a quote. Its own quotes are then doubled.
 - Gaps are listed by year and then age, and don't depend on the order of the rows. They aren't always
@@ -67,8 +63,6 @@
 - Commas and semicolons both separate requests, but the one that separates the file's columns does so
   only inside a quoted cell.
 - A header that's badly quoted with semicolons has no titles that way, so the file is judged with commas.
-- A blank name, or a row with the wrong number of cells, spoils only that applicant. Decided by the
-  owner: an applicant who isn't classified doesn't stop the others.
 - A faulty header or broken quoting refuses the whole file. Only the first reason to refuse a file is
   reported.
 - A year or age that can't be read is quoted with the spaces around it, so their codes are given too.

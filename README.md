@@ -1,16 +1,25 @@
 # Housing eligibility decision tables
 
-`eligibility` checks a decision table for student housing, and then classifies a file of applicants
-by it. If any applicant would match no row (a *gap*), or two rows with different outcomes would both
+`eligibility` is a terminal command for a college housing officer. You write your housing rules as the
+rows of a decision table. It checks the table, and then gives each applicant in a file an outcome,
+citing the rows that decided it.
+
+If some possible applicant would match no row (a *gap*), or two rows with different outcomes would both
 apply to them (a *conflict*), it reports each such problem with an example applicant, and classifies
 nobody.
 
+For everyday use, read the next three sections. The later ones cover
+[exceptions](#letting-a-row-give-way), [rarer rules and limits](#rarer-rules-and-limits),
+[what's proved](#whats-proved-and-whats-tested) and [how long it takes](#how-long-it-takes).
+
 ## Running it
+
+From the top of this project, build the command, and give it a table and a file of applicants:
 
     stet build -o tmp/eligibility
     tmp/eligibility examples/housing.table examples/applicants.csv
 
-prints
+It prints its verdict on the table, and then a line for each applicant:
 
     The table passes: 6 rows, no gaps and no conflicts.
     Ana Silva (line 2): Main hall, by rows priority, young
@@ -20,7 +29,7 @@ prints
     Eli Cohen (line 6): Quiet house, by row quiet
     Classified 5 of 5 applicants.
 
-Leave out the applicants to just check a table. `tmp/eligibility examples/draft.table` prints
+Leave out the applicants to just check a table. `tmp/eligibility examples/draft.table` prints this:
 
     Gap 1: no row covers these applicants
       Who:      year 2..3; age 20; doesn't ask for step-free access or quiet room
@@ -41,15 +50,22 @@ Leave out the applicants to just check a table. `tmp/eligibility examples/draft.
 To fill a gap, paste its row into the table, with a name and an outcome. Gaps that would differ only
 in year, only in age or only in one request are reported as one.
 
+The exit code says how the run ended.
+
 | Exit code | Meaning |
 |-|-|
 | 0 | The table passes, and every applicant was classified. |
 | 1 | The table has gaps or conflicts. |
 | 2 | The command line is wrong, a file is missing or malformed, or the output can't be written. |
-| 3 | The table passes, but some applicants were invalid. Each is listed as `NOT CLASSIFIED`, with the reason. |
+| 3 | The table passes, but some applicants couldn't be classified. Each is listed as `NOT CLASSIFIED`, with the reason. |
 | 141 | The output went to a pipe that was closed early, as by `head`. |
 
+**Both files must be UTF-8,** so save a spreadsheet as "CSV UTF-8". A file that isn't is refused. A
+byte-order mark and CR LF line endings are accepted.
+
 ## Writing a table
+
+A table is a text file, such as examples/housing.table:
 
     // The values that an applicant may have.
     year:     1..4
@@ -70,10 +86,6 @@ own name. A line that starts with `//` is a comment. An applicant matches a row 
 conditions. The order of the rows doesn't matter, and rows may overlap if they agree, as `priority`
 and `young` do.
 
-`#` doesn't start a comment. A row whose name starts with it is faulty, and anywhere else it's an
-ordinary character. That rule is for tables alone: in the file of applicants, `#Bo` is an applicant, and
-isn't a repeat of `Bo`.
-
 | Condition | Meaning |
 |-|-|
 | `*` | any value |
@@ -83,6 +95,25 @@ isn't a repeat of `Bo`.
 | `quiet room` | asks for it, whatever else they ask for |
 | `no quiet room` | doesn't ask for it |
 | `quiet room, no step-free access` | both of those |
+
+An applicant is *valid* if the table declares their year, their age and each of their requests. Any mix
+of the declared requests is valid, so a table has to cover every mix.
+
+## The file of applicants
+
+It's CSV with the columns `name`, `year`, `age` and `requests`, in any order. Other columns are
+ignored. Separate requests with `;`, and leave the cell blank for none.
+
+    name,year,age,requests
+    Ana Silva,1,18,
+    Chen Wei,3,22,step-free access; quiet room
+
+An applicant isn't classified if they aren't valid, if their name is blank, if their year or age can't
+be read, if their row has the wrong number of cells, or if one of their requests has
+[spilled into the next cell](#a-request-that-spills-into-the-next-cell). Their line gives the reason,
+and the others are still classified:
+
+    Fay Young (line 7): NOT CLASSIFIED: age 15 isn't declared (the table has 16..99)
 
 ## Letting a row give way
 
@@ -123,17 +154,9 @@ A row is faulty if it names itself, a fallback or a row that doesn't exist. If n
 some give way in a loop, each row on a loop is reported. Either way the table is refused, and the exit
 code is 2. Under the five-column header, a sixth cell is a mistake.
 
-## The file of applicants
+## Rarer rules and limits
 
-It's CSV with the columns `name`, `year`, `age` and `requests`, in any order. Other columns are
-ignored. Separate requests with `;`, and leave the cell blank for none.
-
-    name,year,age,requests
-    Ana Silva,1,18,
-    Chen Wei,3,22,step-free access; quiet room
-
-The last line needs no line ending, so a file that's cut short can go unnoticed. Its last applicant may
-then be classified without some of their requests.
+### Semicolons between the columns
 
 The columns may be separated by semicolons instead, as they are in examples/semicolons.csv:
 
@@ -150,6 +173,30 @@ With semicolons, a comma is an ordinary character in a name, a number or a title
 can't be read. Separate requests with commas, or with `;` inside a quoted cell. An unquoted `;` always
 starts a new cell. A row of blank cells, such as `;;;`, is skipped, above the header too.
 
+### Repeated names
+
+Someone who sent a corrected form may be in the file twice. So just before the count, there's a line for
+each repeated name, in order of first appearance:
+
+    Repeated name: Chen Wei (lines 2, 4)
+
+Names are compared exactly, without the spaces around them. Applicants who aren't classified count, but
+blank names don't. Two people may share a name, so the outcomes, the count and the exit code don't change.
+
+### A request that spills into the next cell
+
+An unquoted separator between two requests can spill the second into the next cell. So if the column
+just after `requests` is an ignored one, even an untitled one, the applicant's cell there is looked at,
+without the spaces around it. If it's exactly a declared request that their requests cell lacks, they
+aren't classified. Any other reason comes first.
+
+    Bo (line 2): NOT CLASSIFIED: the request "step-free access" is outside the requests column
+
+This can stop a real note that's just a request's name. It misses a request that's misspelled, or one
+that's further along the row.
+
+### Characters that look alike
+
 Requests are compared exactly, so one that's pasted with a no-break space isn't the declared one. If an
 undeclared request, or a year or age that can't be read, has characters outside ASCII, the reason ends
 with their codes, each once and in order of appearance:
@@ -157,31 +204,17 @@ with their codes, each once and in order of appearance:
     Ben (line 3): NOT CLASSIFIED: can't read the age "１８" as a whole number; it has U+FF11, U+FF18
 
 A table's mistakes end the same way, for a number that can't be read, and for a request, an outcome or a
-row that isn't known. Codes come only from the quoted value, so a no-break space in the table's own name
-for a request gets none.
+row that isn't known.
 
-Someone who sent a corrected form may be in the file twice. So just before the count, there's a line for
-each repeated name, in order of first appearance:
+Codes come only from the quoted value. So a no-break space in the table's own name for a request gets
+none, and the reason can then seem to contradict itself.
 
-    Repeated name: Chen Wei (lines 2, 4)
-
-Names are compared exactly, without the spaces around them. Invalid applicants count, but blank names
-don't. Two people may share a name, so the outcomes, the count and the exit code don't change.
-
-An unquoted separator between two requests can spill the second into the next cell. So if the column
-just after `requests` is an ignored one, even an untitled one, the applicant's cell there is looked at,
-without the spaces around it. If it's exactly a declared request that their requests cell lacks, they're
-invalid. Any other reason comes first.
-
-    Bo (line 2): NOT CLASSIFIED: the request "step-free access" is outside the requests column
-
-This can stop a real note that's just a request's name. It misses a request that's misspelled, or one
-that's further along the row.
+### Notes that span lines, and stray quotes
 
 A quoted cell may span lines, as a note with paragraphs does. But two stray quotes, such as ditto
 marks, also join lines into one row, and would hide the applicants on them. So the whole file is
 refused if two or more lines of one row look like applicants, or if the header spans lines and any of
-them does. That goes for every column, used or ignored, and for a row that would be invalid anyway.
+them does. That goes for every column, used or ignored, and for a row that is faulty anyway.
 
 A line *looks like an applicant* if, when it's cut at every comma (or every semicolon, in a file that
 uses those) with quotes taken as ordinary characters, both of these are true:
@@ -199,6 +232,19 @@ unnoticed if only one of the lines that they join looks like an applicant. The o
 short, or have a quoted name with commas. Then one applicant gets no line, and another may be judged on
 their year or age.
 
+### A file that's cut short
+
+The last line of the file of applicants needs no line ending, so a file that's cut short can go
+unnoticed. Its last applicant may then be classified without some of their requests.
+
+### Lines that start with `#`
+
+`#` doesn't start a comment. In a table, a row whose name starts with it is faulty, and anywhere else
+it's an ordinary character.
+
+That rule is for tables alone. In the file of applicants, `#Bo` is an applicant, and isn't a repeat of
+`Bo`.
+
 ## What's proved and what's tested
 
 Each part says what's **proved**, for all inputs, and then what's **only tested**. Most tests compare
@@ -207,7 +253,9 @@ the program with a model that tries every applicant in a small world.
 The proofs about reading cover files that the program accepts. **That it accepts every well-written
 table and file of applicants is only tested.**
 
-**Reading a table.**
+### Reading a table
+
+These are proved:
 - The table has the years, ages and requests that its file declares, and one row for each line below
   the header that isn't blank or a comment.
 - A comment that's skipped has no line break of any kind inside it, so it can't hide a row.
@@ -219,11 +267,13 @@ table and file of applicants is only tested.**
 - A table with a loop is never accepted. A row is found on a loop exactly when it's on one.
 - Each mistake that refuses a table is printed, and nothing else is.
 
-Only tested: that a repeated declaration is refused, that rows are held to the declared outcomes and to
-their header's number of columns, that the refusal includes every faulty row or loop that was found,
-and the messages.
+It's only tested that a repeated declaration is refused, that rows are held to the declared outcomes and
+to their header's number of columns, and that the refusal includes every faulty row or loop that was
+found. The wording of the messages is only tested too.
 
-**Checking it.**
+### Checking a table
+
+These are proved:
 - Each valid applicant whom no row covers is in exactly one gap, and nobody else is in any.
 - Giving way leaves nobody out: whoever matches a row has a row that applies to them.
 - Each pair of rows with different outcomes that both apply to some valid applicant is found, once.
@@ -234,16 +284,18 @@ and the messages.
   applicants who have that problem.
 - The rows that are found never to apply are exactly those that apply to no valid applicant.
 
-Only tested: the printed report. That includes showing every finding, the wording of `Who:` lines and
-examples, the row to paste in, and the lines about rows that never apply. Also that a gap's example is
-the simplest, that gaps and the rows after `not matching` are in order, and that neighboring gaps are
-joined.
+The printed report is only tested. That includes whether it shows every finding, and how it words `Who:`
+lines, examples, the row to paste in and the lines about rows that never apply. It's also only tested
+that a gap's example is the simplest, that gaps and the rows after `not matching` are in order, and that
+neighboring gaps are joined.
 
-**Reading the applicants.**
+### Reading the applicants
+
+These are proved:
 - The header has each of the four titles once. The separator is chosen as described above, so a header
   that's good with commas always means commas.
 - Each row after the header that isn't blank is one applicant, with the name, year, age and requests in
-  that row. If those can't be read, the applicant is invalid.
+  that row. If those can't be read, the applicant isn't classified.
 - Two files with the same cells give the same applicants, whichever separator each uses.
 - No two lines that look like applicants are in one row, and none is in a header that spans lines. This
   rule refuses no other file. It doesn't catch every stray quote, so an applicant can still be lost, as
@@ -253,29 +305,37 @@ The proof of that last rule finds rows by counting quotes. That the file is real
 is only tested. So are applicants' line numbers, which quoting is accepted below the header, and the
 message that refuses a file.
 
-**Classifying.**
+### Classifying
+
+These are proved:
 - Each applicant who was read gets one line, in the file's order, with their name and their own
   decision. Line breaks, direction marks and control characters other than tabs are replaced, and
   nothing else is.
-- A valid applicant's line gives one outcome and cites exactly the rows that apply, all of which have
-  that outcome. It sets aside exactly the other rows that they match, in table order. An invalid
-  applicant's says `NOT CLASSIFIED`.
+- An applicant is classified exactly when their row can be read, they're valid, and none of their
+  requests has spilled into the next cell. Anyone else's line says `NOT CLASSIFIED`.
+- A classified applicant's line gives one outcome and cites exactly the rows that apply, all of which
+  have that outcome. It sets aside exactly the other rows that they match, in table order.
 - Nobody is classified while a declared request that their requests cell lacks stands alone in the
   ignored cell after it.
 - Each repeated name is found once, with all its lines, and no other name is. Each gets one line, just
   before the count.
-- The last line counts the valid applicants, and the run ends as a success just when that's everyone.
+- The last line counts those who were classified, and the run ends as a success just when that's everyone.
 - Reordering a table's rows changes neither whether it passes, nor which rows apply to anyone, nor
   anyone's outcome.
 
-Only tested: the reason after `NOT CLASSIFIED`, the wording and order of the lines about repeated names,
-the exit code that each ending is given, and output that can't be written.
+The reason after `NOT CLASSIFIED` is only tested. So are the wording and order of the lines about
+repeated names, the exit code that each ending is given, and what happens when the output can't be
+written.
 
-**Finishing.** Reading a file's text, checking, classifying and writing the reports are proved to
+### Finishing
+
+Reading a file's text, checking, classifying and writing the reports are proved to
 end without a crash. They may still be slow, or run out of memory, and the searches for gaps and
 examples may run out of stack.
 
-**What the proofs rest on.** src/meaning.stet defines what a table's text means, apart from the code
+### What the proofs rest on
+
+src/meaning.stet defines what a table's text means, apart from the code
 that reads it. `Group.has`, in src/groups.stet, defines whose values are valid, and `gives_way_directly`,
 in src/precedence.stet, defines one step of giving way. Those two are tested. Stet's libraries define a
 line, a space and a CSV row. No rule depends on a check at run time.
