@@ -292,6 +292,7 @@ fn read_rows(lines: [Line], declared: Declared) -> List<Row> {
       }
     }
 
+    // And the other way around, each faulty row so far has its mistake.
     invariant every done in 0..at {
       if is_faulty(lines, done, declared) { is_reported(lines[done], mistakes) }
     }
